@@ -1,0 +1,86 @@
+// How tables are cut into tiles. A route's stops are split into blocks, and each ordered pair of
+// its blocks is a tile. So routes that have blocks in common have tiles in common, and a new route
+// reuses the blocks of open routes where it can.
+import ./tables { Stop, Tile }
+
+pub type BlockSize = Int where it >= 1
+pub type BlockId = Int
+
+// The blocks that are a tile's origins and its destinations.
+pub type TileId = (BlockId, BlockId)
+
+type Block { stops: List<Stop>, users: Int = 1 } where not stops.is_empty()
+
+// The blocks that open routes are using.
+pub type Blocks {
+  max_size: BlockSize,
+  by_id: Map<BlockId, Block> = Map(),
+  by_first_stop: Map<Stop, Set<BlockId>> = Map(),
+  next_id: BlockId = 0,
+}
+
+pub fn Blocks.new(max_size: BlockSize) -> Blocks { Blocks { max_size } }
+
+// Splits the stops into as few blocks as can hold them. Call `release` when the route has ended.
+pub fn Blocks.cut(edit self, stops: [Stop]) -> List<BlockId> {
+  var left = Set.of(stops), chosen = List<BlockId>()
+  fewest = left.size.ceil_div(@max_size)
+
+  // The oldest come first, so that a route with the same stops as an open one makes the same
+  // choices. A small block is passed over if it would cost the route more requests than it would
+  // need on its own.
+  for id in @starting_in(left).sorted() {
+    edit block = @by_id[id]
+    if not block.stops.all(stop => left.has(stop)) { continue }
+    if chosen.size + 1 + (left.size - block.stops.size).ceil_div(@max_size) > fewest { continue }
+
+    for stop in block.stops { left.swap_remove(stop) }
+    block.users += 1
+    chosen.push(id)
+  }
+
+  for chunk in left.keys().sorted().chunks(@max_size) { chosen.push(@add(chunk)) }
+  chosen
+}
+
+fn Blocks.starting_in(self, stops: Set<Stop>) -> List<BlockId> {
+  var ids = List<BlockId>()
+  for stop in stops {
+    if @by_first_stop.get(stop) is some(found) { ids.extend(found.keys()) }
+  }
+
+  ids
+}
+
+fn Blocks.add(edit self, stops: [Stop]) -> BlockId {
+  id = @next_id
+  @next_id += 1
+  @by_id[id] = Block { stops }
+  @by_first_stop.get_or_insert(stops[0], Set()).add(id)
+  id
+}
+
+pub fn Blocks.release(edit self, ids: [BlockId]) {
+  for id in ids {
+    @by_id[id].users -= 1
+    if @by_id[id].users == 0 { @forget(id) }
+  }
+}
+
+fn Blocks.forget(edit self, id: BlockId) {
+  block = @by_id.swap_remove(id) else panic("a block is kept while it has users")
+  first = block.stops[0]
+  @by_first_stop[first].swap_remove(id)
+  if @by_first_stop[first].is_empty() { @by_first_stop.swap_remove(first) }
+}
+
+pub fn Blocks.is_empty(self) -> Bool { @by_id.is_empty() and @by_first_stop.is_empty() }
+
+pub fn Blocks.tile(self, id: TileId) -> Tile {
+  Tile { origins: @by_id[id.0].stops, destinations: @by_id[id.1].stops }
+}
+
+// Both (a, b) and (b, a) are tiles, since a return trip may take longer.
+pub fn tiles_of(blocks: [BlockId]) -> List<TileId> {
+  blocks.flat_map(origins => blocks.map(destinations => (origins, destinations)))
+}

@@ -1,0 +1,52 @@
+// Each letter is a stop.
+fn stops(letters: Str) -> List<Stop> { letters.char_list().map(letter => "{letter}") }
+
+fn Blocks.spell(self, ids: [BlockId]) -> Text { ids.map(id => @by_id[id].stops.join("")).join(" ") }
+
+test "a route reuses the blocks that it has every stop of" {
+  var blocks = Blocks.new(3)
+  first = blocks.cut(stops("ihgfedcba"))
+  second = blocks.cut(stops("abzdefghi"))
+  expect blocks.spell(first) == "abc def ghi"
+  expect blocks.spell(second) == "def ghi abz"
+  expect second[..2] == first[1..]
+}
+
+test "a small block isn't reused if that would take more tiles" {
+  var blocks = Blocks.new(3)
+  _ = blocks.cut(stops("a"))
+  full = blocks.cut(stops("abc"))
+  roomy = blocks.cut(stops("axyz"))
+  expect blocks.spell(full) == "abc"
+  expect blocks.spell(roomy) == "a xyz"
+}
+
+type Place = a | b | c | d | e | f | g
+type SmallSize = Int where 1 <= it <= 4
+
+test "the fewest tiles cover each pair once, and the same stops get the same tiles" (
+  routes: List<List<Place>>,
+  size: SmallSize,
+) {
+  var blocks = Blocks.new(size), held = List<BlockId>()
+  for places in routes {
+    route: List<Stop> = places.map(place => "{place.name}")
+    cut = blocks.cut(route)
+    tiles = tiles_of(cut).map(id => blocks.tile(id))
+    expect tiles.all(tile => tile.origins.size <= size and tile.destinations.size <= size)
+    expect tiles.size == Set.of(route).size.ceil_div(size).pow(2)
+    for from in route {
+      for to in route {
+        expect tiles.count(tile => tile.origins.has(from) and tile.destinations.has(to)) == 1
+      }
+    }
+
+    again = blocks.cut(route.reversed())
+    expect again == cut
+    blocks.release(again)
+    held.extend(cut)
+  }
+
+  blocks.release(held)
+  expect blocks.is_empty()
+}
