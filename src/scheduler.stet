@@ -1,0 +1,130 @@
+// All of the decisions: which call is next, and how each route ends. Nothing here waits or reads
+// the clock, so the caller passes the time, which mustn't go backward.
+import json
+import sorted { SortedMap }
+import ./blocks { BlockId, BlockSize, Blocks, TileId }
+import ./jobs { Complete, Job, Report, Unfinished }
+import ./provider { Outcome }
+import ./quotas { Quota, Quotas }
+import ./requests { CallId, Requests, Waiter }
+import ./tables { Answer, Table, Tile }
+
+// A route that hasn't ended. It's a waiter on the request for each of its `pending` tiles.
+type Route { id: Text, times: Table, blocks: List<BlockId>, pending: Set<TileId> }
+
+pub type Scheduler {
+  routes: SortedMap<Waiter, Route> = SortedMap.new(),
+  blocks: Blocks,
+  requests: Requests = Requests.new(),
+  quotas: Quotas,
+  reports: Deque<Report> = Deque(),
+}
+
+pub data Call { id: CallId, tile: Tile }
+pub type Turn = call(Call) | wait(Duration)
+
+pub fn Scheduler.new(tile_size: BlockSize, limits: [Quota]) -> Scheduler {
+  Scheduler { blocks: Blocks.new(tile_size), quotas: Quotas.new(limits) }
+}
+
+pub fn Scheduler.admit(edit self, job: Job) {
+  waiter = Waiter { deadline: job.deadline, line: job.line }
+  cut = @blocks.cut(job.stops)
+  pending = Set.of(blocks.tiles_of(cut))
+  for tile in pending { @requests.join(tile, waiter) }
+
+  route = Route { id: job.id, times: Table.new(job.stops), blocks: cut, pending }
+  if @routes.put(waiter, route) is not none { panic("each job has a line of its own") }
+}
+
+// Ends the routes whose time is up.
+pub fn Scheduler.advance(edit self, now: MonotonicTime) {
+  while @most_urgent() is some(waiter) and waiter.deadline <= now {
+    @reports.push_back(:expired(@give_up(waiter, @last_failure(waiter))))
+  }
+}
+
+// Returns how long it is until `advance` has something to do.
+pub fn Scheduler.time_to_next_deadline(self, now: MonotonicTime) -> Duration {
+  waiter = @most_urgent() else return forever
+  waiter.deadline - now
+}
+
+// Starts a call, or says how long to wait if nothing else happens. Pass each call to `end_call`.
+pub fn Scheduler.next_call(edit self, now: MonotonicTime) -> Turn {
+  // First attempts and retries alike only start here, and only once the quotas have counted them.
+  claim if result is :call(_) { Quotas.try_start returned true }
+
+  @advance(now)
+  delay = @requests.delay(now)
+  if delay > 0s { return :wait(delay) }
+  if not @quotas.try_start(now) { return :wait(@quotas.delay(now)) }
+
+  id = @requests.start(now)
+  :call(Call { id, tile: @blocks.tile(id.tile) })
+}
+
+pub fn Scheduler.is_wanted(self, call: CallId) -> Bool { @requests.is_wanted(call) }
+
+pub fn Scheduler.end_call(edit self, call: CallId, outcome: Outcome, now: MonotonicTime) {
+  @advance(now)
+  @quotas.end(now)
+  if outcome is :busy(_, pause) { @quotas.pause_until(now + pause) }
+  if not @requests.is_wanted(call) { return }
+
+  match outcome {
+    :failed(reason) | :busy(reason, _) => _ = @requests.retry(call, reason, now)
+    :answered(answer) => for waiter in @settle(call) { @deliver(waiter, answer) }
+    :refused(reason) => for waiter in @settle(call) {
+      @reports.push_back(:failed(@give_up(waiter, reason)))
+    }
+  }
+}
+
+pub fn Scheduler.take_report(edit self) -> Report? { @reports.pop_front() }
+
+fn Scheduler.settle(edit self, call: CallId) -> List<Waiter> {
+  waiters = @requests.settle(call)
+  for waiter in waiters { @route(waiter).pending.swap_remove(call.tile) }
+  waiters
+}
+
+fn Scheduler.deliver(edit self, waiter: Waiter, answer: Answer) {
+  @route(waiter).times.record(answer)
+  if answer.gap_among(@route(waiter).times.stops) is some((origin, destination)) {
+    reason = "the provider has no time from {json.quote(origin)} to {json.quote(destination)}"
+    @reports.push_back(:failed(@give_up(waiter, reason)))
+  } else if @route(waiter).pending.is_empty() {
+    route = @close(waiter)
+    seconds = route.times.complete_rows() else panic("a route's tiles cover its table")
+    complete = Complete { line: waiter.line, id: route.id, stops: route.times.stops, seconds }
+    @reports.push_back(:complete(complete))
+  }
+}
+
+fn Scheduler.give_up(edit self, waiter: Waiter, take reason: Text?) -> Unfinished {
+  route = @close(waiter)
+  Unfinished { line: waiter.line, id: route.id, missing_pairs: route.times.missing_pairs(), reason }
+}
+
+fn Scheduler.close(edit self, waiter: Waiter) -> Route {
+  route = @routes.remove(waiter) else panic("a route ends only once")
+  for tile in route.pending { @requests.leave(tile, waiter) }
+  @blocks.release(route.blocks)
+  route
+}
+
+// Returns why a call for one of the route's pending tiles failed, if any has.
+fn Scheduler.last_failure(self, waiter: Waiter) -> Text? {
+  for tile in @route(waiter).pending {
+    if @requests.last_failure(tile) is some(reason) { return reason }
+  }
+
+  none
+}
+
+fn Scheduler.most_urgent(self) -> Waiter? { @routes.first()?.key }
+
+fn Scheduler.route(self, waiter: Waiter) -> edit Route {
+  @routes.get(waiter) else panic("a waiter is an open route")
+}
