@@ -3,7 +3,7 @@
 import json
 import sorted { SortedMap }
 import ./blocks { BlockId, BlockSize, Blocks, TileId }
-import ./jobs { Complete, Job, Report, Unfinished }
+import ./jobs { Complete, Job, Rejected, Report, Unfinished }
 import ./provider { Outcome }
 import ./quotas { Quota, Quotas }
 import ./requests { CallId, Requests, Waiter }
@@ -18,6 +18,7 @@ pub type Scheduler {
   requests: Requests = Requests.new(),
   quotas: Quotas,
   reports: Deque<Report> = Deque(),
+  expects_jobs: Bool = true,
 }
 
 pub data Call { id: CallId, tile: Tile }
@@ -35,6 +36,15 @@ pub fn Scheduler.admit(edit self, job: Job) {
 
   route = Route { id: job.id, times: Table.new(job.stops), blocks: cut, pending }
   if @routes.put(waiter, route) is not none { panic("each job has a line of its own") }
+}
+
+pub fn Scheduler.reject(edit self, take line: Rejected) { @reports.push_back(:rejected(line)) }
+
+pub fn Scheduler.end_input(edit self) { @expects_jobs = false }
+
+// Whether every job there will ever be has ended, and its report has been taken.
+pub fn Scheduler.is_finished(self) -> Bool {
+  not @expects_jobs and @routes.is_empty() and @reports.is_empty()
 }
 
 // Ends the routes whose time is up.

@@ -117,6 +117,7 @@ fn Story.check_report(edit self, report: Report) {
     }
     :expired(route) => expect @close(route.line).job.deadline <= @now and route.missing_pairs > 0
     :failed(route) => expect @close(route.line).is_doomed and route.missing_pairs > 0
+    :rejected(_) => panic("every job in a story is valid")
   }
 }
 

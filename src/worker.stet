@@ -1,0 +1,118 @@
+// The tasks around the scheduler: one reads jobs, one keeps the deadlines, one prints reports and
+// the rest call the provider. Only the scheduler decides anything.
+import io
+import json
+import system
+import tasks
+import ./jobs
+import ./provider { Provider }
+import ./scheduler { Call, Scheduler }
+
+shared port Work = Scheduler {
+  admit,
+  reject,
+  end_input,
+  advance,
+  time_to_next_deadline,
+  next_call,
+  is_wanted,
+  end_call,
+  take_report,
+  is_finished,
+}
+
+// Woken after any change to `Work` that another task may be waiting for.
+const changed = tasks.Notify.new()
+
+// How a run ended. `trouble` says why, if jobs or reports were lost.
+pub data Summary { complete: Int = 0, unfinished: Int = 0, trouble: Text? = none }
+
+// Works on the jobs from standard input, until each has its report on standard output.
+pub fn run(take schedule: Scheduler, service: Provider, callers: Int) -> Summary {
+  with Work = take schedule {
+    (input_trouble, summary) = tasks.race(take_jobs, () => gather(service, callers))
+    Summary { ..summary, trouble: summary.trouble else input_trouble }
+  }
+}
+
+// Returns once it's canceled, with what went wrong if the input couldn't be read.
+fn take_jobs() -> Text? {
+  var trouble: Text? = none
+  read_jobs() catch e {
+    if e.reason is not :canceled { trouble = "can't read the jobs: {e}" }
+  }
+
+  Work.end_input()
+  changed.wake_all()
+  _ = tasks.sleep(forever)
+  trouble
+}
+
+fn read_jobs() {
+  var input = io.stdin(), line = 0
+  while input.read_line() is some(text) {
+    line += 1
+    if text.trim().is_empty() { continue }
+
+    Work.admit(jobs.parse(text, line, Clock.now(), Clock.monotonic())) catch e { Work.reject(e) }
+    changed.wake_all()
+  }
+}
+
+fn gather(service: Provider, callers: Int) -> Summary {
+  tasks.cancel_when(print_reports, () => {
+    _ = tasks.all(keep_deadlines, () => tasks.each_index(callers, _ => make_calls(service)))
+  })
+}
+
+// A slow reader only holds up this task, so it costs no route its deadline.
+fn print_reports() -> Summary {
+  var summary = Summary {}
+  while not Work.is_finished() {
+    report = Work.take_report() else {
+      _ = changed.wait()
+      continue
+    }
+
+    io.write_stdout(json.encode(report) + "\n") catch e {
+      return Summary { ..summary, trouble: "reports were lost: {e}" }
+    }
+
+    if report is :complete(_) { summary.complete += 1 } else { summary.unfinished += 1 }
+  }
+
+  summary
+}
+
+fn keep_deadlines() {
+  while not tasks.is_canceled() {
+    now = Clock.monotonic()
+    Work.advance(now)
+    changed.wake_all()
+    _ = changed.wait(Work.time_to_next_deadline(now))
+  }
+}
+
+fn make_calls(service: Provider) {
+  while not tasks.is_canceled() {
+    match Work.next_call(Clock.monotonic()) {
+      :call(call) => make_call(service, call)
+      :wait(delay) => _ = changed.wait(delay)
+    }
+  }
+}
+
+// The call belongs to no route, so no one route's deadline can cancel it.
+fn make_call(service: Provider, call: Call) {
+  outcome = tasks.cancel_when(
+    () => service.ask(call.tile),
+    () => { _ = changed.wait_until(() => not Work.is_wanted(call.id)) },
+  )
+
+  if outcome is :failed(reason) | :busy(reason, _) and Work.is_wanted(call.id) {
+    Log.line("gather: a call failed: {system.unquoted_line(reason)}")
+  }
+
+  Work.end_call(call.id, outcome, Clock.monotonic())
+  changed.wake_all()
+}
