@@ -1,7 +1,8 @@
 // These tests run the real main against a fake provider, on a simulated network and clock.
 import json { Json }
 import server/scenarios {
-  CommandResult, FakeResponse, PeerRequest, Peers, peer_address, run_command,
+  Behavior, CommandResult, FakeResponse, PeerRequest, Peers, checkpoint, peer_address, run_command,
+  set_peer, set_peer_behavior, start_command, wait,
 }
 
 with scenarios
@@ -53,6 +54,15 @@ fn complete(line: Int, letters: Str) -> Text {
   route = stops(letters)
   "\{\"status\":\"complete\",\"line\":{line},\"id\":\"{letters}\","
     + "\"stops\":{json.encode(route)},\"seconds\":{true_times(route, route)}}"
+}
+
+fn unfinished(status: Str, line: Int, letters: Str, missing_pairs: Int) -> Text {
+  "\{\"status\":\"{status}\",\"line\":{line},\"id\":\"{letters}\",\"missing_pairs\":{missing_pairs}}"
+}
+
+// Whether no `period_ms` has more than `calls` of these times.
+fn keeps_quota(times_ms: [Int], calls: Int, period_ms: Int) -> Bool {
+  times_ms.all(start => times_ms.count(time => start <= time < start + period_ms) <= calls)
 }
 
 const usual = "--quota 100/1s --tile-size 2"
@@ -111,5 +121,136 @@ test "bad options and settings are refused" {
   )
   with_provider(() => {
     expect run_command(arguments, input: job("ab")).exit_code == 2 and Peers.tiles.is_empty()
+  })
+}
+
+// ## Deadlines and cancels
+
+test "a shared request outlives the route that started it" {
+  with_provider(() => {
+    set_peer("provider", :slow(8s))
+    gather = start_command(usual)
+    gather.type_text(job("ab", within: 3))
+    wait(1s)
+    gather.type_text(job("ba", within: 60))
+    wait(3s)
+    expect gather.stdout().lines() == [unfinished("expired", 1, "ab", 4)]
+
+    gather.close_input()
+    expect gather.wait_for_exit(1m) == 1
+    expect gather.stdout().lines()[1..] == [complete(2, "ba")] and Peers.tiles == ["ab>ab"]
+  })
+}
+
+// With one call at a time, the third route only gets its turn once the shared call is canceled.
+test "a shared request is canceled when its last route gives up" {
+  with_provider(() => {
+    set_peer("provider", :stall)
+    gather = start_command(usual + " --concurrency 1 --timeout 1h")
+    gather.type_text(job("ab", within: 3) + job("ab", within: 6) + job("cd"))
+    wait(1s)
+    set_peer("provider", :ok)
+    wait(4500ms)
+    expect Peers.tiles.is_empty()
+
+    wait(1s)
+    expect Peers.tiles == ["cd>cd"]
+    expect gather.stdout().lines()
+      == [unfinished("expired", 1, "ab", 4), unfinished("expired", 2, "ab", 4), complete(3, "cd")]
+  })
+}
+
+test "the earliest deadline goes first, and one that has passed costs no call" {
+  with_provider(() => {
+    jobs = job("ab", within: 60) + job("cd", within: 5) + job("ef", within: 0)
+    run = run_command("--quota 1/10s", input: jobs)
+    expect run.stdout.lines()
+      == [unfinished("expired", 3, "ef", 4), complete(2, "cd"), complete(1, "ab")]
+    expect Peers.tiles == ["cd>cd", "ab>ab"]
+  })
+}
+
+// ## Retries and quotas
+
+test "failures and timeouts are retried within the quotas" {
+  trouble = each(
+    Behavior { response: :status(500) },
+    Behavior { response: :status(429) },
+    Behavior { response: :drop },
+    Behavior { response: :stall },
+    Behavior { body: `{"seconds":[]}` },
+  )
+  with_provider(() => {
+    since = checkpoint()
+    set_peer_behavior("provider", trouble)
+    quotas = "--quota 2/1s --quota 5/10s"
+    gather = start_command("{quotas} --tile-size 2 --timeout 2s", piped_input: job("abcd").bytes)
+    wait(30s)
+    set_peer("provider", :ok)
+    expect gather.wait_for_exit(2m) == 0 and gather.stdout().lines() == [complete(1, "abcd")]
+
+    times = since.outgoing_calls("POST").map(call => call.at)
+    expect times.size > 10 and keeps_quota(times, 2, 1000) and keeps_quota(times, 5, 10_000)
+  })
+}
+
+test "a call on a reused connection that drops isn't sent again behind the quota's back" {
+  with_provider(() => {
+    since = checkpoint()
+    gather = start_command("--quota 2/1m")
+    gather.type_text(job("ab"))
+    wait(300ms)
+    set_peer("provider", :drop)
+    gather.type_text(job("cd"))
+    wait(50s)
+    expect since.outgoing_calls("POST").size == 2
+  })
+}
+
+test "Retry-After holds back every call" {
+  with_provider(() => {
+    set_peer_behavior("provider", Behavior {
+      response: :status(429),
+      headers: [("retry-after", "20")],
+    })
+
+    gather = start_command(usual + " --concurrency 1", piped_input: job("abcd").bytes)
+    wait(1s)
+    set_peer("provider", :ok)
+    wait(18s)
+    expect Peers.tiles.is_empty()
+    expect gather.wait_for_exit(3s) == 0
+  })
+}
+
+test "a refusal isn't retried, and fails each route that shared the request" {
+  with_provider(() => {
+    since = checkpoint()
+    run = run_command("PROVIDER_TOKEN=wrong {usual}", input: job("ab") + job("ba"))
+    expect run.exit_code == 1 and since.outgoing_calls("POST").size == 1
+    expect run.stdout.lines().count(line => line.contains(`"failed"`) and line.contains("401")) == 2
+  })
+}
+
+test "whatever goes wrong with the provider, the tables are right and the quota holds" {
+  with_provider(() => {
+    since = checkpoint()
+    set_peer("provider", :flaky(40), optional: true)
+    jobs = job("abcde") + job("cdab") + job("edf")
+    run = simulate(only: [], () => run_command("--quota 3/2s --tile-size 2", input: jobs))
+    expect run.exit_code == 0
+    expect run.stdout.lines().sorted()
+      == [complete(1, "abcde"), complete(2, "cdab"), complete(3, "edf")]
+    expect keeps_quota(since.outgoing_calls("POST").map(call => call.at), 3, 2000)
+  })
+}
+
+test "if nobody reads the reports, it says so and makes no more calls" {
+  with_provider(() => {
+    gather = start_command("--quota 1/10s")
+    gather.close_output()
+    gather.type_text(job("ab") + job("cd"))
+    expect gather.wait_for_exit(1m) == 3 and gather.stderr().contains("reports were lost")
+    expect Peers.tiles == ["ab>ab"]
   })
 }
