@@ -12,6 +12,7 @@ pub type Report =
   | complete(Complete)
   | expired(Unfinished)  // Its deadline passed.
   | failed(Unfinished)   // The provider won't give a time that it needs.
+  | stopped(Unfinished)  // The command was stopped first.
   | rejected(Rejected)   // The line isn't a job.
 
 pub data Complete { line: Int, id: Text, stops: List<Stop>, seconds: List<List<Seconds>> }

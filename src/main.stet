@@ -5,6 +5,7 @@
 import cli
 import client
 import io
+import sockets
 import system
 import web { Http }
 import ./blocks { BlockSize }
@@ -19,6 +20,7 @@ data Options {
   concurrency: Concurrency = 8,  // at most N calls at once
   tile_size: BlockSize = 10,  // at most N origins and N destinations in a call
   timeout: Timeout = 10s,  // how long a call may take before it's retried
+  grace: Grace = 2s,  // how long calls that are under way may go on after a stop
 }
 
 Options is cli.Cli { quotas as "--quota CALLS/PERIOD" }
@@ -26,6 +28,11 @@ Options is cli.Cli { quotas as "--quota CALLS/PERIOD" }
 type Quotas = List<Quota> where not it.is_empty(), "is required"
 type Concurrency = Int where 1 <= it <= 1000  // Each is a task, with a connection of its own.
 type Timeout = Duration where it > 0s, "must be longer than 0s"
+type Grace = Duration where it >= 0s, "can't be negative"
+
+// If the last reports still aren't printed this long after the grace period, the signal has its
+// way.
+const time_to_report = 30s
 
 table Exit     | code: u8 {
   all_complete | 0
@@ -55,6 +62,18 @@ fn main() -> u8 {
   // The worker logs each call that fails, so the client needn't.
   with Http = client.new_pool(quiet: true) {
     schedule = Scheduler.new(options.tile_size, options.quotas)
-    sum_up(worker.run(schedule, service, options.concurrency))
+    (summary, received) = sockets.until_signal(
+      [:int, :term, :hup],
+      options.grace + time_to_report,
+      () => worker.run(schedule, service, options.concurrency, options.grace),
+    )
+
+    exit_code = sum_up(summary)
+    if received is some(signal) {
+      Log.line("gather: stopped; any job that has no report hadn't been read")
+      Signals.exit_with_signal(signal)
+    }
+
+    exit_code
   }
 }

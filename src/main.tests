@@ -1,5 +1,6 @@
 // These tests run the real main against a fake provider, on a simulated network and clock.
 import json { Json }
+import unix
 import server/scenarios {
   Behavior, CommandResult, FakeResponse, PeerRequest, Peers, checkpoint, peer_address, run_command,
   set_peer, set_peer_behavior, start_command, wait,
@@ -252,5 +253,50 @@ test "if nobody reads the reports, it says so and makes no more calls" {
     gather.type_text(job("ab") + job("cd"))
     expect gather.wait_for_exit(1m) == 3 and gather.stderr().contains("reports were lost")
     expect Peers.tiles == ["ab>ab"]
+  })
+}
+
+// ## Stopping
+
+test "a stop lets running calls finish, starts no more, and names the unfinished routes" {
+  signal = each(unix.SignalKind.int, :term, :hup)
+  has_more_input = each(false, true)
+  with_provider(() => {
+    set_peer("provider", :slow(2s))
+    gather = start_command(usual + " --concurrency 2")
+    gather.type_text(job("ab") + job("cdef") + job("gh"))
+    if not has_more_input { gather.close_input() }
+    wait(1s)
+    gather.signal(signal)
+
+    expect gather.wait_for_exit(1500ms) == Int(signal.exit_code())
+    expect gather.stdout().lines() == [
+      complete(1, "ab"),
+      unfinished("stopped", 2, "cdef", 12),
+      unfinished("stopped", 3, "gh", 4),
+    ]
+    expect gather.stderr().contains("1 complete, 2 unfinished") and Peers.tiles.size == 2
+  })
+}
+
+test "a stop cancels the calls that outlast the grace period" {
+  with_provider(() => {
+    set_peer("provider", :stall)
+    gather = start_command(usual + " --grace 3s --timeout 1h", piped_input: job("ab").bytes)
+    wait(1s)
+    gather.signal(:term)
+    expect gather.wait_for_exit(2500ms) is none
+    expect gather.wait_for_exit(1s) == 143
+    expect gather.stdout().lines() == [unfinished("stopped", 1, "ab", 4)]
+  })
+}
+
+test "a stop doesn't wait for the quota" {
+  with_provider(() => {
+    gather = start_command("--quota 1/1d --tile-size 2", piped_input: job("abc").bytes)
+    wait(1s)
+    gather.signal(:term)
+    expect gather.wait_for_exit(500ms) == 143
+    expect gather.stdout().lines() == [unfinished("stopped", 1, "abc", 5)]
   })
 }

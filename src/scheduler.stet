@@ -19,6 +19,8 @@ pub type Scheduler {
   quotas: Quotas,
   reports: Deque<Report> = Deque(),
   expects_jobs: Bool = true,
+  calls_running: Size = 0,
+  grace_ends: MonotonicTime? = none,  // This is set once the scheduler has been told to stop.
 }
 
 pub data Call { id: CallId, tile: Tile }
@@ -42,6 +44,9 @@ pub fn Scheduler.reject(edit self, take line: Rejected) { @reports.push_back(:re
 
 pub fn Scheduler.end_input(edit self) { @expects_jobs = false }
 
+// Starts no more calls, and gives those that are under way until `grace_ends` to finish.
+pub fn Scheduler.stop(edit self, grace_ends: MonotonicTime) { @grace_ends = grace_ends }
+
 // Whether every job there will ever be has ended, and its report has been taken.
 pub fn Scheduler.is_finished(self) -> Bool {
   not @expects_jobs and @routes.is_empty() and @reports.is_empty()
@@ -52,18 +57,27 @@ pub fn Scheduler.advance(edit self, now: MonotonicTime) {
   while @most_urgent() is some(waiter) and waiter.deadline <= now {
     @reports.push_back(:expired(@give_up(waiter, @last_failure(waiter))))
   }
+
+  if @grace_ends is some(end) and (end <= now or @calls_running == 0) {
+    while @most_urgent() is some(waiter) {
+      @reports.push_back(:stopped(@give_up(waiter, @last_failure(waiter))))
+    }
+  }
 }
 
 // Returns how long it is until `advance` has something to do.
 pub fn Scheduler.time_to_next_deadline(self, now: MonotonicTime) -> Duration {
   waiter = @most_urgent() else return forever
-  waiter.deadline - now
+  min(waiter.deadline, @grace_ends else waiter.deadline) - now
 }
 
 // Starts a call, or says how long to wait if nothing else happens. Pass each call to `end_call`.
 pub fn Scheduler.next_call(edit self, now: MonotonicTime) -> Turn {
   // First attempts and retries alike only start here, and only once the quotas have counted them.
   claim if result is :call(_) { Quotas.try_start returned true }
+  claim if (old @grace_ends) is not none { result is :wait(_) }
+
+  if @grace_ends is not none { return :wait(forever) }
 
   @advance(now)
   delay = @requests.delay(now)
@@ -71,6 +85,7 @@ pub fn Scheduler.next_call(edit self, now: MonotonicTime) -> Turn {
   if not @quotas.try_start(now) { return :wait(@quotas.delay(now)) }
 
   id = @requests.start(now)
+  @calls_running += 1
   :call(Call { id, tile: @blocks.tile(id.tile) })
 }
 
@@ -78,6 +93,7 @@ pub fn Scheduler.is_wanted(self, call: CallId) -> Bool { @requests.is_wanted(cal
 
 pub fn Scheduler.end_call(edit self, call: CallId, outcome: Outcome, now: MonotonicTime) {
   @advance(now)
+  @calls_running -= 1
   @quotas.end(now)
   if outcome is :busy(_, pause) { @quotas.pause_until(now + pause) }
   if not @requests.is_wanted(call) { return }

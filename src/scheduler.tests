@@ -47,6 +47,7 @@ type Story {
   running: List<Running> = [],
   ends: List<MonotonicTime> = [],
   paused_until: MonotonicTime = MonotonicTime.distant_past(),
+  grace_ends: MonotonicTime? = none,
 }
 
 fn Story.play(edit self, step: Step) {
@@ -86,7 +87,7 @@ fn Story.add_job(edit self, stops: [Stop], patience: Duration) {
 }
 
 fn Story.note_start(edit self, call: Call) {
-  expect @now >= @paused_until
+  expect @now >= @paused_until and @grace_ends is none
   for limit in limits {
     expect @running.size + @ends.count(end => @now - end < limit.period) < limit.calls
   }
@@ -117,6 +118,11 @@ fn Story.check_report(edit self, report: Report) {
     }
     :expired(route) => expect @close(route.line).job.deadline <= @now and route.missing_pairs > 0
     :failed(route) => expect @close(route.line).is_doomed and route.missing_pairs > 0
+    :stopped(route) => {
+      _ = @close(route.line)
+      expect @grace_ends is some(end) and (end <= @now or @running.is_empty())
+      expect route.missing_pairs > 0
+    }
     :rejected(_) => panic("every job in a story is valid")
   }
 }
@@ -141,6 +147,25 @@ test "the rules hold in any story" (first: Places, steps: List<Step>) {
   story.play(:job(first, 2))
   story.play(:start_calls)
   for step in steps { story.play(step) }
+  story.finish()
+}
+
+test "the rules hold when a story is stopped" (
+  first: Places,
+  before: List<Step>,
+  grace: Short,
+  after: List<Step>,
+) {
+  var story = Story { now: Clock.monotonic() }
+  story.play(:job(first, 6))
+  story.play(:start_calls)
+  for step in before { story.play(step) }
+
+  story.grace_ends = story.now + 1s * grace
+  story.scheduler.stop(story.now + 1s * grace)
+  for step in after { story.play(step) }
+  story.play(:pass(grace))
+  expect story.open.is_empty()
   story.finish()
 }
 

@@ -12,6 +12,7 @@ shared port Work = Scheduler {
   admit,
   reject,
   end_input,
+  stop,
   advance,
   time_to_next_deadline,
   next_call,
@@ -27,16 +28,20 @@ const changed = tasks.Notify.new()
 // How a run ended. `trouble` says why, if jobs or reports were lost.
 pub data Summary { complete: Int = 0, unfinished: Int = 0, trouble: Text? = none }
 
-// Works on the jobs from standard input, until each has its report on standard output.
-pub fn run(take schedule: Scheduler, service: Provider, callers: Int) -> Summary {
+// Works on the jobs from standard input, until each has its report on standard output. A cancel
+// only interrupts `take_jobs`, which has the scheduler wind down the rest within `grace`.
+pub fn run(take schedule: Scheduler, service: Provider, callers: Int, grace: Duration) -> Summary {
   with Work = take schedule {
-    (input_trouble, summary) = tasks.race(take_jobs, () => gather(service, callers))
+    (input_trouble, summary) = tasks.race(
+      () => take_jobs(grace),
+      () => tasks.uncanceled(forever, () => gather(service, callers)),
+    )
     Summary { ..summary, trouble: summary.trouble else input_trouble }
   }
 }
 
 // Returns once it's canceled, with what went wrong if the input couldn't be read.
-fn take_jobs() -> Text? {
+fn take_jobs(grace: Duration) -> Text? {
   var trouble: Text? = none
   read_jobs() catch e {
     if e.reason is not :canceled { trouble = "can't read the jobs: {e}" }
@@ -44,7 +49,10 @@ fn take_jobs() -> Text? {
 
   Work.end_input()
   changed.wake_all()
+
   _ = tasks.sleep(forever)
+  Work.stop(Clock.monotonic() + grace)
+  changed.wake_all()
   trouble
 }
 
