@@ -21,8 +21,25 @@ pub type Blocks {
 
 pub fn Blocks.new(max_size: BlockSize) -> Blocks { Blocks { max_size } }
 
+// For each stop that a later route has too, the position of the first such route.
+pub type Partners = Map<Stop, Int>
+
+// Returns the partners of each of these routes, which are about to be cut in this order.
+pub fn find_partners(routes: [List<Stop>]) -> List<Partners> {
+  var next_user = Partners(), found = List.filled(routes.size, Partners())
+  for at, stops in reverse routes {
+    for stop in stops {
+      if next_user.get(stop) is some(user) { found[at][stop] = user }
+    }
+
+    for stop in stops { next_user[stop] = at }
+  }
+
+  found
+}
+
 // Splits the stops into as few blocks as can hold them. Call `release` when the route has ended.
-pub fn Blocks.cut(edit self, stops: [Stop]) -> List<BlockId> {
+pub fn Blocks.cut(edit self, stops: [Stop], partners: Partners = Map()) -> List<BlockId> {
   var left = Set.of(stops), chosen = List<BlockId>()
   fewest = left.size.ceil_div(@max_size)
 
@@ -39,8 +56,27 @@ pub fn Blocks.cut(edit self, stops: [Stop]) -> List<BlockId> {
     chosen.push(id)
   }
 
-  for chunk in left.keys().sorted().chunks(@max_size) { chosen.push(@add(chunk)) }
+  for chunk in arrange(left.keys(), partners, @max_size).chunks(@max_size) {
+    chosen.push(@add(chunk))
+  }
+
   chosen
+}
+
+// Orders stops for chopping into blocks. Those that have the same partner come first, as far as
+// they fill whole blocks, so that the partner can reuse those blocks.
+fn arrange(stops: [Stop], partners: Partners, block_size: BlockSize) -> List<Stop> {
+  var whole_blocks = List<Stop>(), rest = stops.filter(stop => not partners.has(stop))
+  for _, group in stops
+      .filter(stop => partners.has(stop))
+      .sorted()
+      .group_by(stop => partners[stop]) {
+    split = group.size - group.size % block_size
+    whole_blocks.extend(group[..split])
+    rest.extend(group[split..])
+  }
+
+  whole_blocks + rest.sorted()
 }
 
 fn Blocks.starting_in(self, stops: Set<Stop>) -> List<BlockId> {

@@ -21,17 +21,28 @@ test "a small block isn't reused if that would take more tiles" {
   expect blocks.spell(roomy) == "a xyz"
 }
 
+test "a route is cut so that a later one can reuse its blocks" {
+  routes = [stops("abcdefghi"), stops("bdfhixyz")]
+  partners = find_partners(routes)
+  var blocks = Blocks.new(3)
+  first = blocks.cut(routes[0], partners[0])
+  second = blocks.cut(routes[1], partners[1])
+  expect blocks.spell(first) == "bdf ace ghi"
+  expect blocks.spell(second) == "bdf hix yz"
+}
+
 type Place = a | b | c | d | e | f | g
 type SmallSize = Int where 1 <= it <= 4
 
 test "the fewest tiles cover each pair once, and the same stops get the same tiles" (
-  routes: List<List<Place>>,
+  visits: List<List<Place>>,
   size: SmallSize,
 ) {
   var blocks = Blocks.new(size), held = List<BlockId>()
-  for places in routes {
-    route: List<Stop> = places.map(place => "{place.name}")
-    cut = blocks.cut(route)
+  routes = visits.map(places => stops(places.map(place => place.name).join("")))
+  partners = find_partners(routes)
+  for at, route in routes {
+    cut = blocks.cut(route, partners[at])
     tiles = tiles_of(cut).map(id => blocks.tile(id))
     expect tiles.all(tile => tile.origins.size <= size and tile.destinations.size <= size)
     expect tiles.size == Set.of(route).size.ceil_div(size).pow(2)

@@ -92,6 +92,14 @@ test "routes share the tiles that they have in common" {
   })
 }
 
+test "routes that arrive together share tiles, even if their common stops are far apart" {
+  with_provider(() => {
+    run = run_command(usual, input: job("abcd") + job("adef"))
+    expect run.stdout.lines().sorted() == [complete(1, "abcd"), complete(2, "adef")]
+    expect Peers.tiles.size == 7 and Peers.tiles.has("ad>ad")
+  })
+}
+
 test "a bad line, or a pair with no time, costs only its own route" {
   with_provider(() => {
     run = run_command(usual + " --concurrency 1", input: "[]\n\n" + job("abz") + job("ab"))

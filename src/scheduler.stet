@@ -2,7 +2,7 @@
 // the clock, so the caller passes the time, which mustn't go backward.
 import json
 import sorted { SortedMap }
-import ./blocks { BlockId, BlockSize, Blocks, TileId }
+import ./blocks { BlockId, BlockSize, Blocks, Partners, TileId }
 import ./jobs { Complete, Job, Rejected, Report, Unfinished }
 import ./provider { Outcome }
 import ./quotas { Quota, Quotas }
@@ -30,9 +30,15 @@ pub fn Scheduler.new(tile_size: BlockSize, limits: [Quota]) -> Scheduler {
   Scheduler { blocks: Blocks.new(tile_size), quotas: Quotas.new(limits) }
 }
 
-pub fn Scheduler.admit(edit self, job: Job) {
+// Jobs that are admitted together are cut with each other in mind, so they share more tiles.
+pub fn Scheduler.admit(edit self, batch: [Job]) {
+  partners = blocks.find_partners(batch.map(job => job.stops))
+  for at, job in batch { @open(job, partners[at]) }
+}
+
+fn Scheduler.open(edit self, job: Job, partners: Partners) {
   waiter = Waiter { deadline: job.deadline, line: job.line }
-  cut = @blocks.cut(job.stops)
+  cut = @blocks.cut(job.stops, partners)
   pending = Set.of(blocks.tiles_of(cut))
   for tile in pending { @requests.join(tile, waiter) }
 

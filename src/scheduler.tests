@@ -75,7 +75,7 @@ fn Story.play(edit self, step: Step) {
 fn Story.add_job(edit self, stops: [Stop], patience: Duration) {
   @lines += 1
   job = Job { line: @lines, id: "route", stops, deadline: @now + patience }
-  @scheduler.admit(job)
+  @scheduler.admit([job])
   needs = @scheduler.route(Waiter { deadline: job.deadline, line: job.line }).pending
   for edit running in @running {
     if needs.has(running.call.id.tile) and not running.waiting.is_empty() {
@@ -172,7 +172,7 @@ test "the rules hold when a story is stopped" (
 test "an answer that comes at the deadline is too late" {
   now = Clock.monotonic()
   var scheduler = Scheduler.new(2, limits)
-  scheduler.admit(Job { line: 1, id: "late", stops: ["a", "b"], deadline: now + 1s })
+  scheduler.admit([Job { line: 1, id: "late", stops: ["a", "b"], deadline: now + 1s }])
   :call(call) = scheduler.next_call(now) else panic("there's a tile to ask for")
   scheduler.end_call(call.id, outcome_for(call.tile, :answer), now + 1s)
   expect scheduler.take_report()

@@ -4,7 +4,7 @@ import io
 import json
 import system
 import tasks
-import ./jobs
+import ./jobs { Job }
 import ./provider { Provider }
 import ./scheduler { Call, Scheduler }
 
@@ -42,11 +42,12 @@ pub fn run(take schedule: Scheduler, service: Provider, callers: Int, grace: Dur
 
 // Returns once it's canceled, with what went wrong if the input couldn't be read.
 fn take_jobs(grace: Duration) -> Text? {
-  var trouble: Text? = none
-  read_jobs() catch e {
+  var trouble: Text? = none, batch = List<Job>()
+  read_jobs(edit batch) catch e {
     if e.reason is not :canceled { trouble = "can't read the jobs: {e}" }
   }
 
+  Work.admit(batch)
   Work.end_input()
   changed.wake_all()
 
@@ -56,14 +57,22 @@ fn take_jobs(grace: Duration) -> Text? {
   trouble
 }
 
-fn read_jobs() {
+// Admits jobs together for as long as more can be read without waiting. However it ends, it leaves
+// the last ones in `batch`.
+fn read_jobs(edit batch: List<Job>) {
   var input = io.stdin(), line = 0
   while input.read_line() is some(text) {
     line += 1
-    if text.trim().is_empty() { continue }
+    if not text.trim().is_empty() {
+      batch.push(jobs.parse(text, line, Clock.now(), Clock.monotonic())) catch e { Work.reject(e) }
+    }
 
-    Work.admit(jobs.parse(text, line, Clock.now(), Clock.monotonic())) catch e { Work.reject(e) }
-    changed.wake_all()
+    is_file = input.size() is not none
+    if not is_file and not input.buffered().has('\n') {
+      Work.admit(batch)
+      batch.clear()
+      changed.wake_all()
+    }
   }
 }
 
