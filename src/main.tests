@@ -203,7 +203,7 @@ test "failures and timeouts are retried within the quotas" {
   })
 }
 
-test "a call on a reused connection that drops isn't sent again behind the quota's back" {
+test "a dropped call isn't retried until the quota allows it" {
   with_provider(() => {
     since = checkpoint()
     gather = start_command("--quota 2/1m")
