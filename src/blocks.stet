@@ -9,13 +9,14 @@ pub type BlockId = Int
 // The blocks that are a tile's origins and its destinations.
 pub type TileId = (BlockId, BlockId)
 
-type Block { stops: List<Stop>, users: Int = 1 } where not stops.is_empty()
+// A block is looked up by just one of its stops, its `key`.
+type Block { stops: List<Stop>, key: Stop, users: Int = 1 }
 
 // The blocks that open routes are using.
 pub type Blocks {
   max_size: BlockSize,
   by_id: Map<BlockId, Block> = Map(),
-  by_first_stop: Map<Stop, Set<BlockId>> = Map(),
+  by_key: Map<Stop, Set<BlockId>> = Map(),
   next_id: BlockId = 0,
 }
 
@@ -46,7 +47,7 @@ pub fn Blocks.cut(edit self, stops: [Stop], partners: Partners = Map()) -> List<
   // The oldest come first, so that a route with the same stops as an open one makes the same
   // choices. A small block is passed over if it would cost the route more requests than it would
   // need on its own.
-  for id in @starting_in(left).sorted() {
+  for id in @keyed_in(left).sorted() {
     edit block = @by_id[id]
     if not block.stops.all(stop => left.has(stop)) { continue }
     if chosen.size + 1 + (left.size - block.stops.size).ceil_div(@max_size) > fewest { continue }
@@ -79,10 +80,10 @@ fn arrange(stops: [Stop], partners: Partners, block_size: BlockSize) -> List<Sto
   whole_blocks + rest.sorted()
 }
 
-fn Blocks.starting_in(self, stops: Set<Stop>) -> List<BlockId> {
+fn Blocks.keyed_in(self, stops: Set<Stop>) -> List<BlockId> {
   var ids = List<BlockId>()
   for stop in stops {
-    if @by_first_stop.get(stop) is some(found) { ids.extend(found.keys()) }
+    if @by_key.get(stop) is some(found) { ids.extend(found.keys()) }
   }
 
   ids
@@ -91,8 +92,11 @@ fn Blocks.starting_in(self, stops: Set<Stop>) -> List<BlockId> {
 fn Blocks.add(edit self, stops: [Stop]) -> BlockId {
   id = @next_id
   @next_id += 1
-  @by_id[id] = Block { stops }
-  @by_first_stop.get_or_insert(stops[0], Set()).add(id)
+
+  // If a depot were the key of every route's block, each new route would have to look at them all.
+  key = stops.min_by(stop => @by_key.get(stop)?.size else 0) else panic("a block has a stop")
+  @by_id[id] = Block { stops, key }
+  @by_key.get_or_insert(key, Set()).add(id)
   id
 }
 
@@ -105,12 +109,11 @@ pub fn Blocks.release(edit self, ids: [BlockId]) {
 
 fn Blocks.forget(edit self, id: BlockId) {
   block = @by_id.swap_remove(id) else panic("a block is kept while it has users")
-  first = block.stops[0]
-  @by_first_stop[first].swap_remove(id)
-  if @by_first_stop[first].is_empty() { @by_first_stop.swap_remove(first) }
+  @by_key[block.key].swap_remove(id)
+  if @by_key[block.key].is_empty() { @by_key.swap_remove(block.key) }
 }
 
-pub fn Blocks.is_empty(self) -> Bool { @by_id.is_empty() and @by_first_stop.is_empty() }
+pub fn Blocks.is_empty(self) -> Bool { @by_id.is_empty() and @by_key.is_empty() }
 
 pub fn Blocks.tile(self, id: TileId) -> Tile {
   Tile { origins: @by_id[id.0].stops, destinations: @by_id[id.1].stops }

@@ -31,6 +31,12 @@ test "a route is cut so that a later one can reuse its blocks" {
   expect blocks.spell(second) == "bdf hix yz"
 }
 
+test "a route doesn't look at every block that has its depot" {
+  var blocks = Blocks.new(2)
+  for n in 0..100 { _ = blocks.cut(["depot", "street {n}"]) }
+  expect blocks.keyed_in(Set.of(stops("xyz") + ["depot"])).size == 1
+}
+
 type Place = a | b | c | d | e | f | g
 type SmallSize = Int where 1 <= it <= 4
 
