@@ -18,3 +18,18 @@
    doesn't go on.
 6. Every job that is read gets exactly one result, at its deadline at the latest, even if I stop the
    command.
+
+## Other rules
+- Two stops are the same only if they're spelled the same. A stop that a route lists twice is asked
+  for once, and appears twice in its table. The time from a stop to itself is asked for too.
+- Ids needn't be unique. Blank lines and a job's unknown fields are ignored. A job needs a stop.
+- The route with the earliest deadline is served first, even if it has no hope of finishing.
+- An answer that arrives at or after a route's deadline is too late for that route. Setting the
+  clock doesn't move the deadline of a job that has been read.
+- Answers aren't cached. A route that arrives after a tile was answered asks for it again.
+- A retry waits 0.5 s, and twice as long after each further failure, up to 30 s. Each failed call
+  that will be retried is logged on standard error.
+- A 429 with no Retry-After holds calls back for 1 s. A reply of over 16 MiB counts as a refusal.
+- Failed and canceled calls count against the quotas, even if they never reached the provider.
+- A slow reader of the reports delays only their printing. But after a stop, reports that haven't
+  been read 30 s after the grace period are lost, and a second Ctrl-C ends the command at once.

@@ -16,11 +16,11 @@ import ./worker { Summary }
 
 // Reads route jobs as JSON lines, and prints each one's table of travel times from PROVIDER_URL.
 data Options {
-  quotas: Quotas,  // at most so many calls in any period, as in 10/1s; may be repeated
+  quotas: Quotas,                // at most so many calls in any period, as in 10/1s
   concurrency: Concurrency = 8,  // at most N calls at once
-  tile_size: BlockSize = 10,  // at most N origins and N destinations in a call
-  timeout: Timeout = 10s,  // how long a call may take before it's retried
-  grace: Grace = 2s,  // how long calls that are under way may go on after a stop
+  tile_size: BlockSize = 10,     // at most N origins and N destinations in a call
+  timeout: Timeout = 10s,        // how long a call may take before it's retried
+  grace: Grace = 2s,             // how long calls that are under way may go on after a stop
 }
 
 Options is cli.Cli { quotas as "--quota CALLS/PERIOD" }
