@@ -83,6 +83,23 @@ def provider_sees_a_cancel_only_after_the_last_deadline():
         assert gather.returncode == -signal.SIGTERM
 
 
+def a_full_output_pipe_holds_up_no_calls():
+    jobs = [([f"{route}-{stop}" for stop in range(30)], 100) for route in range(100)]
+    with running("--quota 100000/1s", jobs) as (gather, provider):
+        give_up = time.monotonic() + 60
+        while len(provider.arrivals) < 100 * 9:
+            assert time.monotonic() < give_up
+            time.sleep(0.05)
+        assert statuses(gather) == ["complete"] * 100
+
+
+def unreadable_input_is_not_taken_for_no_jobs():
+    folder = os.open(".", os.O_RDONLY)
+    settings = {**os.environ, "PROVIDER_URL": "http://127.0.0.1:1"}
+    run = subprocess.run([os.environ["PROGRAM"], "--quota", "1/1s"], env=settings, stdin=folder)
+    assert run.returncode == 3
+
+
 def a_large_day():
     """One route of 500 stops, and 30 routes of 60 that each have 10 variants with a stop added."""
     city = [f"{number} Harbour Road" for number in range(5000)]
@@ -101,4 +118,6 @@ def a_large_day():
 
 quota_holds_when_reused_connections_drop()
 provider_sees_a_cancel_only_after_the_last_deadline()
+a_full_output_pipe_holds_up_no_calls()
+unreadable_input_is_not_taken_for_no_jobs()
 a_large_day()
