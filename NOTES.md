@@ -29,6 +29,10 @@
 - Answers aren't cached. A route that arrives after a tile was answered asks for it again.
 - A retry waits 0.5 s, and twice as long after each further failure, up to 30 s. Each failed call
   that will be retried is logged on standard error.
+- A slow reader of standard error holds up no route. Once 10,000 messages are waiting for it, failed
+  calls are only counted. When the work is done, the command waits 5 s for it and then exits. If
+  standard error can't be opened for writing without blocking, the messages come after the last
+  report, and the command waits until they're read.
 - A 429 with no Retry-After holds calls back for 1 s. A reply of over 16 MiB counts as a refusal.
 - Failed and canceled calls count against the quotas, even if they never reached the provider.
 - A slow reader of the reports delays only their printing. But after a stop, reports that haven't

@@ -9,7 +9,8 @@ import sockets
 import system
 import web { Http }
 import ./blocks { BlockSize }
-import ./provider
+import ./messages { Backlog, Messages }
+import ./provider { Provider }
 import ./quotas { Quota }
 import ./scheduler { Scheduler }
 import ./worker { Summary }
@@ -41,16 +42,32 @@ table Exit     | code: u8 {
   lost_data    | 3
 }
 
-fn sum_up(summary: Summary) -> u8 {
+fn sum_up(summary: Summary) -> Exit {
   if summary.trouble is some(trouble) {
-    return io.report(Exit.lost_data.code, "gather: {system.unquoted_line(trouble)}")
+    messages.say("gather: {system.unquoted_line(trouble)}")
+    return :lost_data
   }
 
-  if summary.unfinished == 0 { return Exit.all_complete.code }
-  io.report(
-    Exit.unfinished.code,
-    "gather: {summary.complete} complete, {summary.unfinished} unfinished",
+  if summary.unfinished == 0 { return :all_complete }
+  messages.say("gather: {summary.complete} complete, {summary.unfinished} unfinished")
+  :unfinished
+}
+
+fn work(options: Options, service: Provider) -> u8 {
+  schedule = Scheduler.new(options.tile_size, options.quotas)
+  (summary, received) = sockets.until_signal(
+    [:int, :term, :hup],
+    options.grace + time_to_report,
+    () => worker.run(schedule, service, options.concurrency, options.grace),
   )
+
+  exit = sum_up(summary)
+  if received is some(signal) {
+    messages.say("gather: stopped; any job that has no report hadn't been read")
+    Signals.exit_with_signal(signal)
+  }
+
+  exit.code
 }
 
 fn main() -> u8 {
@@ -60,20 +77,7 @@ fn main() -> u8 {
   }
 
   // The worker logs each call that fails, so the client needn't.
-  with Http = client.new_pool(quiet: true) {
-    schedule = Scheduler.new(options.tile_size, options.quotas)
-    (summary, received) = sockets.until_signal(
-      [:int, :term, :hup],
-      options.grace + time_to_report,
-      () => worker.run(schedule, service, options.concurrency, options.grace),
-    )
-
-    exit_code = sum_up(summary)
-    if received is some(signal) {
-      Log.line("gather: stopped; any job that has no report hadn't been read")
-      Signals.exit_with_signal(signal)
-    }
-
-    exit_code
+  with Http = client.new_pool(quiet: true), Messages = Backlog.new() {
+    messages.deliver_during(() => work(options, service))
   }
 }

@@ -5,6 +5,7 @@ import json
 import system
 import tasks
 import ./jobs { Job }
+import ./messages
 import ./provider { Provider }
 import ./scheduler { Call, Scheduler }
 
@@ -31,6 +32,11 @@ pub data Summary { complete: Int = 0, unfinished: Int = 0, trouble: Text? = none
 // Works on the jobs from standard input, until each has its report on standard output. A cancel
 // only interrupts `take_jobs`, which has the scheduler wind down the rest within `grace`.
 pub fn run(take schedule: Scheduler, service: Provider, callers: Int, grace: Duration) -> Summary {
+  // The usual ways to print would stop every task while a reader is slow. The HTTP client is told
+  // to be quiet.
+  claim never uses Log except [Provider.ask]
+  claim never uses Stdout except [io.write_stdout]
+
   with Work = take schedule {
     (input_trouble, summary) = tasks.race(
       () => take_jobs(grace),
@@ -127,7 +133,7 @@ fn make_call(service: Provider, call: Call) {
   )
 
   if outcome is :failed(reason) | :busy(reason, _) and Work.is_wanted(call.id) {
-    Log.line("gather: a call failed: {system.unquoted_line(reason)}")
+    messages.note("gather: a call failed: {system.unquoted_line(reason)}")
   }
 
   Work.end_call(call.id, outcome, Clock.monotonic())
