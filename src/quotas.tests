@@ -36,3 +36,14 @@ test "a pause holds every call back, and a later one doesn't shorten it" {
   expect not quotas.try_start(start + 29s)
   expect quotas.try_start(start + 30s)
 }
+
+test "every quota, and what it has counted, outlasts a pause" {
+  start = Clock.monotonic()
+  var limits = List.filled(4, Quota { calls: 9, period: 1s })
+  limits[each(0..4)] = Quota { calls: 1, period: 1h }
+  var quotas = Quotas.new(limits)
+  expect quotas.try_start(start)
+  quotas.end(start)
+  quotas.pause_until(start + 1m)
+  expect quotas.delay(start + 1m) == 59m
+}

@@ -22,11 +22,19 @@ pub type Scheduler {
   calls_running: Size = 0,
   grace_ends: MonotonicTime? = none,  // This is set once the scheduler has been told to stop.
 }
+  // It keeps the quotas that it was given, and they count just the calls that it hands out.
+  claim every pub method { @quotas.limits == old @quotas.limits }
+  claim every pub method { @quotas.paused_until >= old @quotas.paused_until }
+  claim every pub method except [next_call] { @quotas.starts == old @quotas.starts }
+  claim every pub method except [end_call] { @quotas.ends == old @quotas.ends }
+  claim @calls_running == @quotas.starts.size - @quotas.ends.size
 
 pub data Call { id: CallId, tile: Tile }
 pub type Turn = call(Call) | wait(Duration)
 
 pub fn Scheduler.new(tile_size: BlockSize, limits: [Quota]) -> Scheduler {
+  claim result.quotas.limits == limits and result.quotas.starts == []
+
   Scheduler { blocks: Blocks.new(tile_size), quotas: Quotas.new(limits) }
 }
 
@@ -81,6 +89,8 @@ pub fn Scheduler.time_to_next_deadline(self, now: MonotonicTime) -> Duration {
 pub fn Scheduler.next_call(edit self, now: MonotonicTime) -> Turn {
   // First attempts and retries alike only start here, and only once the quotas have counted them.
   claim if result is :call(_) { Quotas.try_start returned true }
+  claim @quotas.starts == old @quotas.starts + if result is :call(_) { [now] } else { [] }
+  claim if result is :call(_) { now >= @quotas.paused_until }
   claim if (old @grace_ends) is not none { result is :wait(_) }
 
   if @grace_ends is not none { return :wait(forever) }
@@ -98,6 +108,9 @@ pub fn Scheduler.next_call(edit self, now: MonotonicTime) -> Turn {
 pub fn Scheduler.is_wanted(self, call: CallId) -> Bool { @requests.is_wanted(call) }
 
 pub fn Scheduler.end_call(edit self, call: CallId, outcome: Outcome, now: MonotonicTime) {
+  claim @quotas.ends == old @quotas.ends + [now]
+  claim if outcome is :busy(_, pause) { @quotas.paused_until >= now + pause }
+
   @advance(now)
   @calls_running -= 1
   @quotas.end(now)

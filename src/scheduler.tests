@@ -13,7 +13,11 @@ type Step =
   | end_call(which: u8, Ending)
   | pass(seconds: Short)
 
-const limits = [Quota { calls: 3, period: 2s }, Quota { calls: 5, period: 9s }]
+const limits = [
+  Quota { calls: 3, period: 2s },
+  Quota { calls: 5, period: 9s },
+  Quota { calls: 7, period: 20s },
+]
 
 // No two pairs have the same time.
 fn true_time(origin: Stop, destination: Stop) -> Seconds { u32(origin[0]) * 1000 + destination[0] }
