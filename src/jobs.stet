@@ -19,6 +19,14 @@ pub data Complete { line: Int, id: Text, stops: List<Stop>, seconds: List<List<S
 pub data Unfinished { line: Int, id: Text, missing_pairs: Int, reason: Text? }
 pub data Rejected { line: Int, id: Text?, reason: Text }
 
+pub spec fn Report.line(self) -> Int {
+  match self {
+    :complete(route) => route.line
+    :expired(route) | :failed(route) | :stopped(route) => route.line
+    :rejected(job) => job.line
+  }
+}
+
 pub Report is Json { tag = :member("status") }
 
 data Input is Json { id: Text, stops: Stops, deadline: Moment?, within: time.Seconds? }

@@ -1,5 +1,7 @@
 // Runs the scheduler through generated stories, beside a plain record of what has happened, and
 // checks each of the rules in NOTES.md.
+import ./blocks { TileId }
+import ./jobs { Unfinished }
 import ./tables { Seconds, Stop }
 
 type Place = a | b | c | d
@@ -80,7 +82,7 @@ fn Story.add_job(edit self, stops: [Stop], patience: Duration) {
   @lines += 1
   job = Job { line: @lines, id: "route", stops, deadline: @now + patience }
   @scheduler.admit([job])
-  needs = @scheduler.route(Waiter { deadline: job.deadline, line: job.line }).pending
+  needs = @scheduler.routes.get(Waiter { deadline: job.deadline, line: job.line }).pending
   for edit running in @running {
     if needs.has(running.call.id.tile) and not running.waiting.is_empty() {
       running.waiting.push(job.line)

@@ -1,0 +1,108 @@
+// The routes that are open, and the reports of those that have ended. A route can only leave by
+// becoming a report.
+import sorted { SortedMap }
+import ./blocks { BlockId, TileId }
+import ./jobs { Complete, Job, Rejected, Report, Unfinished }
+import ./requests { Waiter }
+import ./tables { Answer, Table }
+
+// `pending` has the tiles that it's still waiting for.
+pub data Route { id: Text, times: Table, blocks: List<BlockId>, pending: Set<TileId> }
+
+pub type Verdict = complete | expired(reason: Text?) | failed(reason: Text) | stopped(reason: Text?)
+
+// `lines` has the input line of each job that was opened or rejected, and `taken` has each report
+// that has been handed out.
+pub type Routes {
+  pub readonly open: SortedMap<Waiter, Route> = SortedMap.new(),
+  pub readonly reports: Deque<Report> = Deque(),
+  pub readonly lines: ProofOnly<List<Int>> = proof_only([]),
+  pub readonly taken: ProofOnly<List<Report>> = proof_only([]),
+}
+  claim @open.is_valid()
+
+  // Each job is either open or has just one report, and there are no other reports.
+  claim every line: Int {
+    @lines.count_of(line)
+      == @open.entries().count(entry => entry.key.line == line)
+        + @reports.items().count(report => report.line() == line)
+        + @taken.count(report => report.line() == line)
+  }
+
+  claim every method except [add, reject] { @lines == old @lines }
+  claim every method except [take_report] { @taken == old @taken }
+
+pub fn Routes.new() -> Routes {
+  claim result.lines == [] and result.taken == []
+
+  Routes {}
+}
+
+pub fn Routes.add(edit self, job: Job, take cut: List<BlockId>, take pending: Set<TileId>) {
+  claim @lines == old @lines + [job.line]
+
+  route = Route { id: job.id, times: Table.new(job.stops), blocks: cut, pending }
+  if @open.put(waiter_for(job), route) is not none { panic("each job has a line of its own") }
+  @lines = proof_only(@lines + [job.line])
+}
+
+pub fn waiter_for(job: Job) -> Waiter { Waiter { deadline: job.deadline, line: job.line } }
+
+pub fn Routes.reject(edit self, take rejected: Rejected) {
+  claim @lines == old @lines + [old rejected.line]
+
+  @lines = proof_only(@lines + [rejected.line])
+  @reports.push_back(:rejected(rejected))
+}
+
+pub fn Routes.stop_waiting(edit self, waiter: Waiter, tile: TileId) {
+  edit route = @open.get(waiter) else panic("a waiter is an open route")
+  route.pending.swap_remove(tile)
+}
+
+pub fn Routes.record(edit self, waiter: Waiter, answer: Answer) {
+  edit route = @open.get(waiter) else panic("a waiter is an open route")
+  route.times.record(answer)
+}
+
+// Reports the route, and returns it so that what it holds can be released.
+pub fn Routes.end(edit self, waiter: Waiter, verdict: Verdict) -> Route {
+  route = @open.remove(waiter) else panic("a route ends only once")
+  @reports.push_back(route.report(waiter.line, verdict))
+  route
+}
+
+fn Route.report(self, line: Int, verdict: Verdict) -> Report {
+  claim result.line() == line
+
+  match verdict {
+    :complete => {
+      seconds = @times.complete_rows() else panic("a route's tiles cover its table")
+      :complete(Complete { line, id: @id, stops: @times.stops, seconds })
+    }
+    :expired(reason) => :expired(@unfinished(line, reason))
+    :failed(reason) => :failed(@unfinished(line, reason))
+    :stopped(reason) => :stopped(@unfinished(line, reason))
+  }
+}
+
+fn Route.unfinished(self, line: Int, take reason: Text?) -> Unfinished {
+  Unfinished { line, id: @id, missing_pairs: @times.missing_pairs(), reason }
+}
+
+pub fn Routes.take_report(edit self) -> Report? {
+  claim (result is none) == (old @reports).is_empty()
+  claim @taken == old @taken + if result is some(report) { [report] } else { [] }
+
+  report = try @reports.pop_front()
+  @taken = proof_only(@taken + [report])
+  report
+}
+
+pub fn Routes.is_empty(self) -> Bool { @open.is_empty() and @reports.is_empty() }
+
+pub fn Routes.most_urgent(self) -> Waiter? { @open.first()?.key }
+
+pub fn Routes.get(self, waiter: Waiter) -> read Route {
+  @open.get(waiter) else panic("a waiter is an open route")
+}
