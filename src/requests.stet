@@ -126,6 +126,50 @@ pub fn Requests.leave(edit self, tile: TileId, waiter: Waiter) {
   }
 }
 
+pub fn Requests.join_all(edit self, tiles: Set<TileId>, waiter: Waiter) {
+  claim every tile: TileId, other: Waiter {
+    @has_waiter(tile, other)
+      == ((old self).has_waiter(tile, other) or (tiles.has(tile) and other == waiter))
+  }
+
+  claim every call: CallId { @is_wanted(call) == (old self).is_wanted(call) }
+
+  for joined in tiles {
+    invariant every tile: TileId, other: Waiter {
+      is_done = tiles.has(tile) and not _rest.has(tile)
+      @has_waiter(tile, other)
+        == ((old self).has_waiter(tile, other) or (is_done and other == waiter))
+    }
+
+    @join(joined, waiter)
+  }
+}
+
+pub fn Requests.leave_all(edit self, tiles: Set<TileId>, waiter: Waiter) {
+  claim every tile: TileId, other: Waiter {
+    @has_waiter(tile, other)
+      == ((old self).has_waiter(tile, other) and not (tiles.has(tile) and other == waiter))
+  }
+
+  claim every call: CallId, other: Waiter {
+    if (old self).is_wanted(call) and @has_waiter(call.tile, other) { @is_wanted(call) }
+  }
+
+  claim every call: CallId {
+    if @is_wanted(call) { (old self).is_wanted(call) }
+  }
+
+  for left in tiles {
+    invariant every tile: TileId, other: Waiter {
+      is_done = tiles.has(tile) and not _rest.has(tile)
+      @has_waiter(tile, other)
+        == ((old self).has_waiter(tile, other) and not (is_done and other == waiter))
+    }
+
+    @leave(left, waiter)
+  }
+}
+
 // Returns how long it is until a request is ready for a call.
 pub fn Requests.delay(self, now: MonotonicTime) -> Duration {
   // No request is kept waiting when its turn has come.

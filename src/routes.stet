@@ -34,12 +34,25 @@ pub type Routes {
 
 pub fn Routes.new() -> Routes {
   claim result.lines == [] and result.taken == []
+  claim every waiter: Waiter { not result.open.has(waiter) }
 
   Routes {}
 }
 
+pub spec fn Routes.needs(self, waiter: Waiter, tile: TileId) -> Bool {
+  @open.value_of(waiter) is some(route) and route.pending.has(tile)
+}
+
+// Whether this route is just as it was `before`, or wasn't open then and isn't now.
+pub spec fn Routes.is_unchanged(self, before: Routes, waiter: Waiter) -> Bool {
+  identical(@open.value_of(waiter), before.open.value_of(waiter))
+}
+
 pub fn Routes.add(edit self, job: Job, take cut: List<BlockId>, take pending: Set<TileId>) {
   claim @lines == old @lines + [job.line]
+  claim not (old @open).has(waiter_for(job)) and @open.has(waiter_for(job))
+  claim every tile: TileId { @needs(waiter_for(job), tile) == (old pending).has(tile) }
+  claim every other: Waiter { other == waiter_for(job) or @is_unchanged(old self, other) }
 
   route = Route { id: job.id, times: Table.new(job.stops), blocks: cut, pending }
   if @open.put(waiter_for(job), route) is not none { panic("each job has a line of its own") }
@@ -55,18 +68,35 @@ pub fn Routes.reject(edit self, take rejected: Rejected) {
   @reports.push_back(:rejected(rejected))
 }
 
-pub fn Routes.stop_waiting(edit self, waiter: Waiter, tile: TileId) {
-  edit route = @open.get(waiter) else panic("a waiter is an open route")
-  route.pending.swap_remove(tile)
+pub fn Routes.stop_waiting(edit self, waiters: [Waiter], tile: TileId) {
+  claim every waiter: Waiter, other: TileId {
+    @needs(waiter, other)
+      == ((old self).needs(waiter, other) and not (waiters.has(waiter) and other == tile))
+  }
+
+  claim every waiter: Waiter { waiters.has(waiter) or @is_unchanged(old self, waiter) }
+  claim every waiter: Waiter { @open.has(waiter) == (old @open).has(waiter) }
+
+  for waiter in waiters {
+    edit route = @open.get(waiter) else panic("a waiter is an open route")
+    route.pending.swap_remove(tile)
+  }
 }
 
 pub fn Routes.record(edit self, waiter: Waiter, answer: Answer) {
+  claim every tile: TileId { @needs(waiter, tile) == (old self).needs(waiter, tile) }
+  claim every other: Waiter { other == waiter or @is_unchanged(old self, other) }
+  claim (old @open).has(waiter) and @open.has(waiter)
+
   edit route = @open.get(waiter) else panic("a waiter is an open route")
   route.times.record(answer)
 }
 
 // Reports the route, and returns it so that what it holds can be released.
 pub fn Routes.end(edit self, waiter: Waiter, verdict: Verdict) -> Route {
+  claim identical((old @open).value_of(waiter), some(result)) and not @open.has(waiter)
+  claim every other: Waiter { other == waiter or @is_unchanged(old self, other) }
+
   route = @open.remove(waiter) else panic("a route ends only once")
   @reports.push_back(route.report(waiter.line, verdict))
   route
@@ -101,7 +131,14 @@ pub fn Routes.take_report(edit self) -> Report? {
 
 pub fn Routes.is_empty(self) -> Bool { @open.is_empty() and @reports.is_empty() }
 
-pub fn Routes.most_urgent(self) -> Waiter? { @open.first()?.key }
+pub fn Routes.most_urgent(self) -> Waiter? {
+  claim if result is some(first) { @open.has(first) }
+  claim every waiter: Waiter {
+    if @open.has(waiter) { result is some(first) and first.deadline <= waiter.deadline }
+  }
+
+  @open.first()?.key
+}
 
 pub fn Routes.get(self, waiter: Waiter) -> read Route {
   @open.get(waiter) else panic("a waiter is an open route")

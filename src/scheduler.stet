@@ -1,7 +1,7 @@
 // All of the decisions: which call is next, and how each route ends. Nothing here waits or reads
 // the clock, so the caller passes the time, which mustn't go backward.
 import json
-import ./blocks { BlockSize, Blocks, Partners }
+import ./blocks { BlockSize, Blocks, Partners, TileId }
 import ./jobs { Job, Rejected, Report }
 import ./provider { Outcome }
 import ./quotas { Quota, Quotas }
@@ -29,6 +29,36 @@ pub type Scheduler {
   claim every pub method except [admit, reject] { @routes.lines == old @routes.lines }
   claim every pub method except [take_report] { @routes.taken == old @routes.taken }
 
+  // A request's waiters are exactly the open routes that still need its tile.
+  claim every tile: TileId, waiter: Waiter {
+    @requests.has_waiter(tile, waiter) == @routes.needs(waiter, tile)
+  }
+
+  // Whatever else happens, a call stays wanted for as long as any route needs its tile.
+  claim every pub method except [end_call] {
+    every call: CallId { @keeps_call(old self, call) }
+  }
+
+  // Only time and the end of a call affect a route that's open.
+  claim every pub method except [advance, next_call, end_call] {
+    every waiter: Waiter {
+      if (old @routes.open).has(waiter) { @routes.is_unchanged(old @routes, waiter) }
+    }
+  }
+
+  claim every method except [stop] { @grace_ends == old @grace_ends }
+
+spec fn Scheduler.keeps_call(self, before: Scheduler, call: CallId) -> Bool {
+  every waiter: Waiter {
+    if before.is_wanted(call) and @routes.needs(waiter, call.tile) { @is_wanted(call) }
+  }
+}
+
+// Whether a route's time is up, by its deadline or because a stop has run its course.
+spec fn Scheduler.is_due(self, waiter: Waiter, now: MonotonicTime) -> Bool {
+  waiter.deadline <= now or (@grace_ends is some(end) and (end <= now or @calls_running == 0))
+}
+
 pub data Call { id: CallId, tile: Tile }
 pub type Turn = call(Call) | wait(Duration)
 
@@ -48,10 +78,15 @@ pub fn Scheduler.admit(edit self, batch: [Job]) {
 }
 
 fn Scheduler.open(edit self, job: Job, partners: Partners) {
+  claim every call: CallId { @is_wanted(call) == (old self).is_wanted(call) }
+  claim every waiter: Waiter {
+    if (old @routes.open).has(waiter) { @routes.is_unchanged(old @routes, waiter) }
+  }
+
   waiter = routes.waiter_for(job)
   cut = @blocks.cut(job.stops, partners)
   pending = Set.of(blocks.tiles_of(cut))
-  for tile in pending { @requests.join(tile, waiter) }
+  @requests.join_all(pending, waiter)
   @routes.add(job, cut, pending)
 }
 
@@ -64,7 +99,11 @@ pub fn Scheduler.reject(edit self, take rejected: Rejected) {
 pub fn Scheduler.end_input(edit self) { @expects_jobs = false }
 
 // Starts no more calls, and gives those that are under way until `grace_ends` to finish.
-pub fn Scheduler.stop(edit self, grace_ends: MonotonicTime) { @grace_ends = grace_ends }
+pub fn Scheduler.stop(edit self, grace_ends: MonotonicTime) {
+  claim @grace_ends == grace_ends
+
+  @grace_ends = grace_ends
+}
 
 // Whether every job there will ever be has ended, and its report has been taken.
 pub fn Scheduler.is_finished(self) -> Bool {
@@ -79,6 +118,18 @@ pub fn Scheduler.is_finished(self) -> Bool {
 
 // Ends the routes whose time is up.
 pub fn Scheduler.advance(edit self, now: MonotonicTime) {
+  claim every waiter: Waiter {
+    if @is_due(waiter, now) {
+      not @routes.open.has(waiter)
+    } else {
+      @routes.is_unchanged(old @routes, waiter)
+    }
+  }
+
+  claim every call: CallId {
+    if @is_wanted(call) { (old self).is_wanted(call) }
+  }
+
   while @routes.most_urgent() is some(waiter) and waiter.deadline <= now {
     @end(waiter, :expired(@last_failure(waiter)))
   }
@@ -90,6 +141,12 @@ pub fn Scheduler.advance(edit self, now: MonotonicTime) {
 
 // Returns how long it is until `advance` has something to do.
 pub fn Scheduler.time_to_next_deadline(self, now: MonotonicTime) -> Duration {
+  claim every waiter: Waiter {
+    if @routes.open.has(waiter) {
+      result <= waiter.deadline - now and if @grace_ends is some(end) { result <= end - now }
+    }
+  }
+
   waiter = @routes.most_urgent() else return forever
   min(waiter.deadline, @grace_ends else waiter.deadline) - now
 }
@@ -101,6 +158,19 @@ pub fn Scheduler.next_call(edit self, now: MonotonicTime) -> Turn {
   claim @quotas.starts == old @quotas.starts + if result is :call(_) { [now] } else { [] }
   claim if result is :call(_) { now >= @quotas.paused_until }
   claim if (old @grace_ends) is not none { result is :wait(_) }
+
+  // A call is for a tile that a route needs, and that no call is being made for.
+  claim if result is :call(call) {
+    @is_wanted(call.id)
+      and every other: CallId {
+        if @is_wanted(other) and other.tile == call.id.tile { other == call.id }
+      }
+      and not (old self).is_wanted(call.id)
+  }
+
+  claim every waiter: Waiter {
+    @is_due(waiter, now) or @routes.is_unchanged(old @routes, waiter)
+  }
 
   if @grace_ends is not none { return :wait(forever) }
 
@@ -114,11 +184,33 @@ pub fn Scheduler.next_call(edit self, now: MonotonicTime) -> Turn {
   :call(Call { id, tile: @blocks.tile(id.tile) })
 }
 
-pub fn Scheduler.is_wanted(self, call: CallId) -> Bool { @requests.is_wanted(call) }
+pub fn Scheduler.is_wanted(self, call: CallId) -> Bool {
+  claim if result {
+    any waiter: Waiter { @routes.needs(waiter, call.tile) }
+  }
+
+  @requests.is_wanted(call)
+}
 
 pub fn Scheduler.end_call(edit self, call: CallId, outcome: Outcome, now: MonotonicTime) {
   claim @quotas.ends == old @quotas.ends + [now]
   claim if outcome is :busy(_, pause) { @quotas.paused_until >= now + pause }
+  claim every other: CallId { other == call or @keeps_call(old self, other) }
+
+  // It only affects the routes that were waiting on this call, and only if it won't be retried.
+  claim every waiter: Waiter {
+    is_served = (old self).is_wanted(call)
+      and (old @routes).needs(waiter, call.tile)
+      and outcome is :answered(_) | :refused(_)
+    is_served or (old self).is_due(waiter, now) or @routes.is_unchanged(old @routes, waiter)
+  }
+
+  // Those that stay open still need all of their other tiles.
+  claim every waiter: Waiter, tile: TileId {
+    if @routes.open.has(waiter) and tile != call.tile {
+      @routes.needs(waiter, tile) == (old @routes).needs(waiter, tile)
+    }
+  }
 
   @advance(now)
   @calls_running -= 1
@@ -128,8 +220,8 @@ pub fn Scheduler.end_call(edit self, call: CallId, outcome: Outcome, now: Monoto
 
   match outcome {
     :failed(reason) | :busy(reason, _) => _ = @requests.retry(call, reason, now)
-    :answered(answer) => for waiter in @settle(call) { @deliver(waiter, answer) }
-    :refused(reason) => for waiter in @settle(call) { @end(waiter, :failed(reason)) }
+    :answered(answer) => @deliver_all(@settle(call), answer)
+    :refused(reason) => @fail_all(@settle(call), reason)
   }
 }
 
@@ -141,12 +233,52 @@ pub fn Scheduler.take_report(edit self) -> Report? {
 }
 
 fn Scheduler.settle(edit self, call: CallId) -> List<Waiter> {
+  claim every waiter: Waiter { result.has(waiter) == (old @routes).needs(waiter, call.tile) }
+  claim every waiter: Waiter {
+    result.has(waiter) or @routes.is_unchanged(old @routes, waiter)
+  }
+
+  claim every waiter: Waiter, tile: TileId {
+    @routes.needs(waiter, tile) == ((old @routes).needs(waiter, tile) and tile != call.tile)
+  }
+
+  claim every other: CallId {
+    @is_wanted(other) == ((old self).is_wanted(other) and other != call)
+  }
+
   waiters = @requests.settle(call)
-  for waiter in waiters { @routes.stop_waiting(waiter, call.tile) }
+  @routes.stop_waiting(waiters, call.tile)
   waiters
 }
 
+// Whether, since `before`, only these routes have changed, and each of them has either ended or
+// still needs what it did.
+spec fn Scheduler.has_only_served(self, before: Scheduler, waiters: [Waiter]) -> Bool {
+  (every waiter: Waiter {
+    waiters.has(waiter) or @routes.is_unchanged(before.routes, waiter)
+  })
+    and every waiter: Waiter, tile: TileId {
+      @routes.needs(waiter, tile)
+        == (@routes.open.has(waiter) and before.routes.needs(waiter, tile))
+    }
+    and every call: CallId { @keeps_call(before, call) }
+}
+
+fn Scheduler.deliver_all(edit self, waiters: [Waiter], answer: Answer) {
+  claim @has_only_served(old self, waiters)
+
+  for waiter in waiters { @deliver(waiter, answer) }
+}
+
+fn Scheduler.fail_all(edit self, waiters: [Waiter], reason: Str) {
+  claim @has_only_served(old self, waiters)
+
+  for waiter in waiters { @end(waiter, :failed(reason)) }
+}
+
 fn Scheduler.deliver(edit self, waiter: Waiter, answer: Answer) {
+  claim @has_only_served(old self, [waiter])
+
   @routes.record(waiter, answer)
   route = @routes.get(waiter)
   if answer.gap_among(route.times.stops) is some((origin, destination)) {
@@ -158,8 +290,15 @@ fn Scheduler.deliver(edit self, waiter: Waiter, answer: Answer) {
 }
 
 fn Scheduler.end(edit self, waiter: Waiter, verdict: Verdict) {
+  claim not @routes.open.has(waiter)
+  claim every other: Waiter { other == waiter or @routes.is_unchanged(old @routes, other) }
+  claim every call: CallId { @keeps_call(old self, call) }
+  claim every call: CallId {
+    if @is_wanted(call) { (old self).is_wanted(call) }
+  }
+
   route = @routes.end(waiter, verdict)
-  for tile in route.pending { @requests.leave(tile, waiter) }
+  @requests.leave_all(route.pending, waiter)
   @blocks.release(route.blocks)
 }
 

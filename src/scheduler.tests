@@ -1,6 +1,5 @@
 // Runs the scheduler through generated stories, beside a plain record of what has happened, and
 // checks each of the rules in NOTES.md.
-import ./blocks { TileId }
 import ./jobs { Unfinished }
 import ./tables { Seconds, Stop }
 
