@@ -6,7 +6,7 @@ import ./jobs { Job, Rejected, Report }
 import ./provider { Outcome }
 import ./quotas { Quota, Quotas }
 import ./requests { CallId, Requests, Waiter }
-import ./routes { Verdict, Routes }
+import ./routes { Delivery, Routes, Verdict }
 import ./tables { Answer, Tile }
 
 pub type Scheduler {
@@ -26,8 +26,12 @@ pub type Scheduler {
   claim @calls_running == @quotas.starts.size - @quotas.ends.size
 
   // Jobs only come in by `admit` and `reject`, and reports only go out by `take_report`.
+  claim every pub method except [admit] { @routes.added == old @routes.added }
   claim every pub method except [admit, reject] { @routes.lines == old @routes.lines }
   claim every pub method except [take_report] { @routes.taken == old @routes.taken }
+
+  // Answers only come in by `end_call`.
+  claim every pub method except [end_call] { @routes.deliveries == old @routes.deliveries }
 
   // A request's waiters are exactly the open routes that still need its tile.
   claim every tile: TileId, waiter: Waiter {
@@ -65,12 +69,14 @@ pub type Turn = call(Call) | wait(Duration)
 pub fn Scheduler.new(tile_size: BlockSize, limits: [Quota]) -> Scheduler {
   claim result.quotas.limits == limits and result.quotas.starts == []
   claim result.routes.lines == [] and result.routes.taken == []
+  claim result.routes.added == [] and result.routes.deliveries == []
 
   Scheduler { blocks: Blocks.new(tile_size), quotas: Quotas.new(limits) }
 }
 
 // Jobs that are admitted together are cut with each other in mind, so they share more tiles.
 pub fn Scheduler.admit(edit self, batch: [Job]) {
+  claim @routes.added == old @routes.added + batch
   claim @routes.lines == old @routes.lines + batch.map(job => job.line)
 
   partners = blocks.find_partners(batch.map(job => job.stops))
@@ -205,6 +211,14 @@ pub fn Scheduler.end_call(edit self, call: CallId, outcome: Outcome, now: Monoto
     is_served or (old self).is_due(waiter, now) or @routes.is_unchanged(old @routes, waiter)
   }
 
+  // Its answer only goes to routes that needed its tile, and whose deadlines haven't passed.
+  claim (old @routes.deliveries).is_prefix_of(@routes.deliveries)
+  claim every given in @routes.deliveries[(old @routes.deliveries).size..] {
+    outcome is :answered(answer) and given.answer == answer and any waiter: Waiter {
+      waiter.line == given.line and waiter.deadline > now and (old @routes).needs(waiter, call.tile)
+    }
+  }
+
   // Those that stay open still need all of their other tiles.
   claim every waiter: Waiter, tile: TileId {
     if @routes.open.has(waiter) and tile != call.tile {
@@ -228,6 +242,9 @@ pub fn Scheduler.end_call(edit self, call: CallId, outcome: Outcome, now: Monoto
 pub fn Scheduler.take_report(edit self) -> Report? {
   claim (result is none) == (old @routes.reports).is_empty()
   claim @routes.taken == old @routes.taken + if result is some(report) { [report] } else { [] }
+  claim if result is some(report) {
+    routes.is_truthful(report, @routes.added, @routes.deliveries)
+  }
 
   @routes.take_report()
 }
@@ -266,6 +283,8 @@ spec fn Scheduler.has_only_served(self, before: Scheduler, waiters: [Waiter]) ->
 
 fn Scheduler.deliver_all(edit self, waiters: [Waiter], answer: Answer) {
   claim @has_only_served(old self, waiters)
+  claim @routes.deliveries
+    == old @routes.deliveries + waiters.map(waiter => Delivery { line: waiter.line, answer })
 
   for waiter in waiters { @deliver(waiter, answer) }
 }

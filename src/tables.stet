@@ -23,7 +23,7 @@ pub fn Answer.of(take tile: Tile, take seconds: List<List<Seconds?>>) -> Answer?
   Answer { tile, seconds }
 }
 
-spec fn Answer.time(self, origin: Stop, destination: Stop) -> Seconds? {
+pub spec fn Answer.time(self, origin: Stop, destination: Stop) -> Seconds? {
   row = @tile.origins.find(origin) else return none
   column = @tile.destinations.find(destination) else return none
   @seconds[row][column]
@@ -43,7 +43,7 @@ pub fn Answer.gap_among(self, stops: [Stop]) -> (Stop, Stop)? {
 }
 
 // `cells[i][j]` is the time from `stops[i]` to `stops[j]`. A stop may be listed more than once.
-pub type Table { pub readonly stops: List<Stop>, cells: List<List<Seconds?>> }
+pub type Table { pub readonly stops: List<Stop>, pub readonly cells: List<List<Seconds?>> }
   claim @cells.size == @stops.size
   claim every row in @cells { row.size == @stops.size }
 
