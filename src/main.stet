@@ -54,6 +54,10 @@ fn sum_up(summary: Summary) -> Exit {
 }
 
 fn work(options: Options, service: Provider) -> u8 {
+  claim before Scheduler.new(_, limits) { limits == options.quotas }
+  claim worker.run.calls.size == 1
+  claim never uses network except [worker.run]
+
   schedule = Scheduler.new(options.tile_size, options.quotas)
   (summary, received) = sockets.until_signal(
     [:int, :term, :hup],

@@ -9,6 +9,8 @@ import ./tables { Answer, Seconds, Stop, Tile }
 const default_pause = 1s
 
 pub type Provider { api: web.Client }
+  // The quotas have to count every attempt, so the client makes no others.
+  claim @api.retry is none
 
 // How one call ended. Each Text is the reason, for the user.
 pub type Outcome =
@@ -20,7 +22,6 @@ pub type Outcome =
 data Question is Json { origins: List<Stop>, destinations: List<Stop> }
 data Reply is Json { seconds: List<List<Seconds?>> }
 
-// The client has no `retry`, because the quotas have to count every attempt.
 pub fn from_settings(timeout: Duration) -> Provider {
   url = settings.url("PROVIDER_URL") else fail error.bad_request("PROVIDER_URL isn't set")
   var api = web.Client { site: web.site(url), timeout }
@@ -31,6 +32,13 @@ pub fn from_settings(timeout: Duration) -> Provider {
 pub fn Provider.ask(self, tile: Tile) -> Outcome {
   claim web.Client.send.calls.size == 1
   claim if result is :answered(answer) { answer.tile == tile }
+
+  // It asks in the tile's direction, and the client never repeats the call by itself.
+  claim before web.Client.send(_, _, request) {
+    request.body is :json(text)
+      and text == json.encode(Question { origins: tile.origins, destinations: tile.destinations })
+      and request.effect is :once
+  }
 
   // The call only reads. But if it said so, the client would send it again whenever a pooled
   // connection broke, and no quota would count that.
@@ -47,6 +55,10 @@ pub fn Provider.ask(self, tile: Tile) -> Outcome {
 }
 
 fn read_reply(tile: Tile, response: web.Response) -> Outcome {
+  claim if result is :answered(answer) {
+    any web.Response.parse_json<Reply>(_) returned reply { answer.seconds == reply.seconds }
+  }
+
   reply = response.parse_json<Reply>() catch e { return :failed(e.operator_message()) }
   answer = Answer.of(tile, reply.seconds)
     else return :failed("the reply's rows and columns don't match the request")

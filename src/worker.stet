@@ -35,7 +35,15 @@ pub fn run(take schedule: Scheduler, service: Provider, callers: Int, grace: Dur
   // The usual ways to print would stop every task while a reader is slow. The HTTP client is told
   // to be quiet.
   claim never uses Log except [Provider.ask]
-  claim never uses Stdout except [io.write_stdout]
+  claim never uses Stdout except [print_reports]
+
+  // The provider is only called when the scheduler says so.
+  claim never uses network except [Provider.ask]
+  claim never uses Provider.ask except [make_call]
+  claim never uses make_call except [make_calls]
+  claim never uses Work.next_call except [make_calls]
+  claim never uses Work.end_call except [make_call]
+  claim never uses Work.take_report except [print_reports]
 
   with Work = take schedule {
     (input_trouble, summary) = tasks.race(
@@ -90,6 +98,19 @@ fn gather(service: Provider, callers: Int) -> Summary {
 
 // A slow reader only holds up this task, so it costs no route its deadline.
 fn print_reports() -> Summary {
+  claim never uses Stdout except [io.write_stdout]
+
+  // It prints each report that it takes, once, and nothing else.
+  claim before io.write_stdout(text) {
+    last Work.take_report returned some(report) and text == json.encode(report) + "\n"
+  }
+
+  claim io.write_stdout.calls.size
+    == Work.take_report.calls.count(call => call.result is some(some(_)))
+
+  // It goes on until every job has its report, unless one can't be written.
+  claim result.trouble is not none or last Work.is_finished returned true
+
   var summary = Summary {}
   while not Work.is_finished() {
     report = Work.take_report() else {
@@ -117,6 +138,10 @@ fn keep_deadlines() {
 }
 
 fn make_calls(service: Provider) {
+  // Each call that the scheduler hands out is made once, and no others are.
+  claim before make_call(_, call) { last Work.next_call returned :call(turn) and turn == call }
+  claim make_call.calls.size == Work.next_call.calls.count(turn => turn.result is some(:call(_)))
+
   while not tasks.is_canceled() {
     match Work.next_call(Clock.monotonic()) {
       :call(call) => make_call(service, call)
@@ -127,6 +152,21 @@ fn make_calls(service: Provider) {
 
 // The call belongs to no route, so no one route's deadline can cancel it.
 fn make_call(service: Provider, call: Call) {
+  claim Provider.ask.calls.size == 1 and Work.end_call.calls.size == 1
+
+  // The scheduler hears what the provider said of this very tile, and only once the call is over.
+  claim before Work.end_call(id, outcome, _) {
+    id == call.id
+      and any Provider.ask(_, tile) returned said { tile == call.tile and said == outcome }
+  }
+
+  // The quotas count from its real end.
+  claim before Work.end_call(_, _, now) {
+    after Provider.ask(_, _) returned _ {
+      any Clock.monotonic() returned time { time == now }
+    }
+  }
+
   outcome = tasks.cancel_when(
     () => service.ask(call.tile),
     () => { _ = changed.wait_until(() => not Work.is_wanted(call.id)) },
