@@ -308,3 +308,89 @@ test "a stop doesn't wait for the quota" {
     expect gather.stdout().lines() == [unfinished("stopped", 1, "abc", 5)]
   })
 }
+
+// ## Generated runs
+
+type Road = ab | ba | abc | cdab | de | az
+type FewSeconds = Int where 0 <= it <= 5
+type Mood = well | slow | stalled | dropping | broken | busy
+type Event = job(Road, patience: FewSeconds) | bad_line | mood(Mood) | pass(FewSeconds)
+type Events = List<Event> where it.size <= 12
+
+// A line of input, and the time by which it must have its report.
+data Owed { letters: Text?, due: MonotonicTime }
+data Printed is Json { status: Text, line: Int }
+
+// The time that the simulated machine may take to pass a job in and its report out.
+const delivery_time = 100ms
+
+fn set_mood(mood: Mood) {
+  set_peer("provider", match mood {
+    :well => :ok
+    :slow => :slow(1500ms)
+    :stalled => :stall
+    :dropping => :drop
+    :broken => :status(500)
+    :busy => :status(429)
+  })
+}
+
+// No line has two reports, each that's due has one, and each complete table is the true one.
+fn check_reports(output: Str, owed: [Owed]) {
+  var reported = Set<Int>()
+  for text in output.lines() {
+    report = json.try_decode<Printed>(text) else panic("each line is a report")
+    expect reported.add(report.line)
+    letters = owed[report.line - 1].letters
+    expect (report.status == "rejected") == (letters is none)
+    if report.status == "complete" { expect text == complete(report.line, letters else "") }
+    if report.status == "failed" { expect letters == "az" }
+    if report.status == "expired" { expect owed[report.line - 1].due <= Clock.monotonic() }
+  }
+
+  for at, line in owed {
+    if line.due + delivery_time <= Clock.monotonic() { expect reported.has(at + 1) }
+  }
+}
+
+test "in any run, each job has one true report by its deadline, and the quotas hold" (
+  events: Events,
+  is_stopped: Bool,
+) {
+  with_provider(() => {
+    since = checkpoint()
+    quotas = "--quota 3/1s --quota 5/4s --quota 8/15s"
+    gather = start_command("{quotas} --tile-size 2 --concurrency 3 --timeout 2s --grace 1s")
+    var owed = List<Owed>()
+    for event in [Event.job(:abc, 5)] + events {
+      match event {
+        :job(road, patience) => {
+          owed.push(Owed { letters: road.name, due: Clock.monotonic() + 3s * patience })
+          gather.type_text(job(road.name, within: 3 * patience))
+        }
+        :bad_line => {
+          owed.push(Owed { letters: none, due: Clock.monotonic() })
+          gather.type_text("[]\n")
+        }
+        :mood(mood) => set_mood(mood)
+        :pass(seconds) => wait(delivery_time + 1s * seconds)
+      }
+
+      check_reports(gather.stdout(), owed)
+    }
+
+    wait(delivery_time)
+    if is_stopped { gather.signal(:term) } else { gather.close_input() }
+    exit_code = gather.wait_for_exit(delivery_time + if is_stopped { 1s } else { 15s })
+
+    reports = gather.stdout().lines()
+    all_complete = reports.all(report => report.contains(`"complete"`))
+    expect exit_code == if is_stopped { 143 } else if all_complete { 0 } else { 1 }
+    expect reports.size == owed.size
+    check_reports(gather.stdout(), owed)
+
+    times = since.outgoing_calls("POST").map(call => call.at)
+    expect keeps_quota(times, 3, 1000) and keeps_quota(times, 5, 4000)
+    expect keeps_quota(times, 8, 15_000)
+  })
+}

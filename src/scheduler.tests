@@ -10,6 +10,8 @@ type Ending = answer | gap | error | busy | refusal
 
 type Step =
   | job(Places, patience: Short)
+  | batch(first: Places, second: Places, patience: Short)
+  | bad_line
   | start_calls
   | end_call(which: u8, Ending)
   | pass(seconds: Short)
@@ -37,6 +39,11 @@ fn outcome_for(tile: Tile, ending: Ending) -> Outcome {
   :answered(Answer.of(tile, rows) else panic("the rows fit the tile"))
 }
 
+// Whether they ask for the same pairs, in any order.
+fn is_same_tile(a: Tile, b: Tile) -> Bool {
+  Set.of(a.origins) == Set.of(b.origins) and Set.of(a.destinations) == Set.of(b.destinations)
+}
+
 // `needs` has the tiles that the job hasn't had an answer for.
 data OpenJob { job: Job, needs: Set<TileId>, is_doomed: Bool = false }
 
@@ -49,6 +56,7 @@ type Story {
   now: MonotonicTime,
   lines: Int = 0,
   open: Map<Int, OpenJob> = Map(),
+  bad_lines: Set<Int> = Set(),
   running: List<Running> = [],
   ends: List<MonotonicTime> = [],
   paused_until: MonotonicTime = MonotonicTime.distant_past(),
@@ -57,7 +65,13 @@ type Story {
 
 fn Story.play(edit self, step: Step) {
   match step {
-    :job(places, patience) => @add_job(places.map(place => "{place.name}"), 5s * patience)
+    :job(places, patience) => @add_jobs([places], 5s * patience)
+    :batch(first, second, patience) => @add_jobs([first, second], 5s * patience)
+    :bad_line => {
+      @lines += 1
+      @bad_lines.add(@lines)
+      @scheduler.reject(Rejected { line: @lines, id: none, reason: "bad" })
+    }
     :start_calls => while @scheduler.next_call(@now) is :call(call) { @note_start(call) }
     :end_call(which, ending) => if not @running.is_empty() {
       @end_call(@running.remove(Int(which) % @running.size), ending)
@@ -67,6 +81,7 @@ fn Story.play(edit self, step: Step) {
 
   @scheduler.advance(@now)
   while @scheduler.take_report() is some(report) { @check_report(report) }
+  expect @bad_lines.is_empty()
   expect @open.all((_, open) => {
     open.job.deadline > @now and not open.is_doomed and not open.needs.is_empty()
   })
@@ -77,10 +92,19 @@ fn Story.play(edit self, step: Step) {
   }
 }
 
-fn Story.add_job(edit self, stops: [Stop], patience: Duration) {
-  @lines += 1
-  job = Job { line: @lines, id: "route", stops, deadline: @now + patience }
-  @scheduler.admit([job])
+fn Story.add_jobs(edit self, visits: [Places], patience: Duration) {
+  var batch = List<Job>()
+  for places in visits {
+    @lines += 1
+    stops: List<Stop> = places.map(place => "{place.name}")
+    batch.push(Job { line: @lines, id: "route", stops, deadline: @now + patience })
+  }
+
+  @scheduler.admit(batch)
+  for job in batch { @note_job(job) }
+}
+
+fn Story.note_job(edit self, job: Job) {
   needs = @scheduler.routes.get(Waiter { deadline: job.deadline, line: job.line }).pending
   for edit running in @running {
     if needs.has(running.call.id.tile) and not running.waiting.is_empty() {
@@ -97,7 +121,9 @@ fn Story.note_start(edit self, call: Call) {
     expect @running.size + @ends.count(end => @now - end < limit.period) < limit.calls
   }
 
-  expect @running.all(other => other.waiting.is_empty() or other.call.tile != call.tile)
+  expect @running.all(
+    other => other.waiting.is_empty() or not is_same_tile(other.call.tile, call.tile)
+  )
   waiting = @open.keys().filter(line => @open[line].needs.has(call.id.tile))
   expect not waiting.is_empty()
   @running.push(Running { call, waiting })
@@ -128,7 +154,7 @@ fn Story.check_report(edit self, report: Report) {
       expect @grace_ends is some(end) and (end <= @now or @running.is_empty())
       expect route.missing_pairs > 0
     }
-    :rejected(_) => panic("every job in a story is valid")
+    :rejected(bad) => expect @bad_lines.swap_remove(bad.line)
   }
 }
 
