@@ -35,6 +35,9 @@ data Named is Json { id: Text }
 // `date` and `now` are the same instant, on the wall clock and the monotonic one. Deadlines are
 // kept on the second, so setting the wall clock doesn't move them.
 pub fn parse(text: [u8], line: Int, date: Moment, now: MonotonicTime) -> Job {
+  claim if succeeds { result.line == line }
+  claim if fails Rejected(rejected) { rejected.line == line }
+
   input = json.decode_strict<Input>(text, ignores_unknown_names: true) catch e {
     id = some(json.decode<Named>(text).id) catch _ { none }
     fail Rejected { line, id, reason: "{e}" }

@@ -203,6 +203,23 @@ test "failures and timeouts are retried within the quotas" {
   })
 }
 
+test "each failed call is logged, and a route that expires says why" {
+  with_provider(() => {
+    set_peer("provider", :status(500))
+    run = run_command(usual, input: job("ab", within: 3))
+    expect run.stdout.contains(`"expired"`)
+      and run.stdout.contains(`"reason"`)
+      and run.stdout.contains("500")
+
+    // The calls are at 0 s, 0.5 s and 1.5 s.
+    messages = run.stderr.lines()
+    expect messages.size == 4 and messages[3] == "gather: 0 complete, 1 unfinished"
+    expect messages[..3].all(
+      line => line.starts_with("gather: a call failed: ") and line.contains("500")
+    )
+  })
+}
+
 test "a dropped call isn't retried until the quota allows it" {
   with_provider(() => {
     since = checkpoint()

@@ -56,6 +56,10 @@ pub fn run(take schedule: Scheduler, service: Provider, callers: Int, grace: Dur
 
 // Returns once it's canceled, with what went wrong if the input couldn't be read.
 fn take_jobs(grace: Duration) -> Text? {
+  // However the input ends, the scheduler gets as many jobs and bad lines as were parsed.
+  claim before Work.end_input() { jobs.parse.calls.size == handed_over() }
+  claim Work.end_input called and Work.stop called
+
   var trouble: Text? = none, batch = List<Job>()
   read_jobs(edit batch) catch e {
     if e.reason is not :canceled { trouble = "can't read the jobs: {e}" }
@@ -71,9 +75,15 @@ fn take_jobs(grace: Duration) -> Text? {
   trouble
 }
 
+spec fn handed_over() -> Int {
+  Work.admit.calls.sum(call => call.args.batch.size) + Work.reject.calls.size
+}
+
 // Admits jobs together for as long as more can be read without waiting. However it ends, it leaves
 // the last ones in `batch`.
 fn read_jobs(edit batch: List<Job>) {
+  claim jobs.parse.calls.size + (old batch).size == handed_over() + batch.size
+
   var input = io.stdin(), line = 0
   while input.read_line() is some(text) {
     line += 1

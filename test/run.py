@@ -100,6 +100,28 @@ def unreadable_input_is_not_taken_for_no_jobs():
     assert run.returncode == 3
 
 
+def a_stop_while_reading_loses_no_job_that_was_read():
+    """A bad line is reported at once, so the reports show when reading began and how far it got."""
+    with open("jobs", "w") as file:
+        for line in range(1, 300_001):
+            job = {"id": "route", "stops": [f"stop {line}"], "within": 3600}
+            print(json.dumps([] if line % 100 == 1 else job), file=file)
+
+    with subprocess.Popen(["cat", "jobs"], stdout=subprocess.PIPE) as cat, open("jobs") as file:
+        for source in cat.stdout, file:
+            with subprocess.Popen(
+                [os.environ["PROGRAM"], "--quota", "1/1h"],
+                env={**os.environ, "PROVIDER_URL": "http://127.0.0.1:1"},
+                stdin=source,
+                stdout=subprocess.PIPE,
+            ) as gather:
+                first = gather.stdout.readline()
+                gather.send_signal(signal.SIGTERM)
+                lines = sorted(json.loads(report)["line"] for report in [first, *gather.stdout])
+            assert lines == list(range(1, len(lines) + 1)) and len(lines) > 1
+            assert gather.returncode == -signal.SIGTERM
+
+
 def a_large_day():
     """One route of 500 stops, and 30 routes of 60 that each have 10 variants with a stop added."""
     city = [f"{number} Harbour Road" for number in range(5000)]
@@ -120,4 +142,5 @@ quota_holds_when_reused_connections_drop()
 provider_sees_a_cancel_only_after_the_last_deadline()
 a_full_output_pipe_holds_up_no_calls()
 unreadable_input_is_not_taken_for_no_jobs()
+a_stop_while_reading_loses_no_job_that_was_read()
 a_large_day()
