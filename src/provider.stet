@@ -32,6 +32,9 @@ pub fn from_settings(timeout: Duration) -> Provider {
 pub fn Provider.ask(self, tile: Tile) -> Outcome {
   claim web.Client.send.calls.size == 1
   claim if result is :answered(answer) { answer.tile == tile }
+  claim if result is :answered(answer) {
+    any web.Response.parse_json<Reply>(_) returned reply { answer.seconds == reply.seconds }
+  }
 
   // It asks in the tile's direction, and the client never repeats the call by itself.
   claim before web.Client.send(_, _, request) {
@@ -55,10 +58,6 @@ pub fn Provider.ask(self, tile: Tile) -> Outcome {
 }
 
 fn read_reply(tile: Tile, response: web.Response) -> Outcome {
-  claim if result is :answered(answer) {
-    any web.Response.parse_json<Reply>(_) returned reply { answer.seconds == reply.seconds }
-  }
-
   reply = response.parse_json<Reply>() catch e { return :failed(e.operator_message()) }
   answer = Answer.of(tile, reply.seconds)
     else return :failed("the reply's rows and columns don't match the request")

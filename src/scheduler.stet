@@ -78,6 +78,9 @@ pub fn Scheduler.new(tile_size: BlockSize, limits: [Quota]) -> Scheduler {
 pub fn Scheduler.admit(edit self, batch: [Job]) {
   claim @routes.added == old @routes.added + batch
   claim @routes.lines == old @routes.lines + batch.map(job => job.line)
+  claim every job in batch {
+    @routes.open.has(Waiter { deadline: job.deadline, line: job.line })
+  }
 
   partners = blocks.find_partners(batch.map(job => job.stops))
   for at, job in batch { @open(job, partners[at]) }
@@ -113,6 +116,7 @@ pub fn Scheduler.stop(edit self, grace_ends: MonotonicTime) {
 
 // Whether every job there will ever be has ended, and its report has been taken.
 pub fn Scheduler.is_finished(self) -> Bool {
+  claim if result { not @expects_jobs }
   claim if result {
     every line: Int {
       @routes.taken.count(report => report.line() == line) == @routes.lines.count_of(line)
