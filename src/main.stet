@@ -56,7 +56,6 @@ fn sum_up(summary: Summary) -> Exit {
 fn work(options: Options, service: Provider) -> u8 {
   claim before Scheduler.new(_, limits) { limits == options.quotas }
   claim worker.run.calls.size == 1
-  claim never uses network except [worker.run]
 
   schedule = Scheduler.new(options.tile_size, options.quotas)
   (summary, received) = sockets.until_signal(
@@ -75,6 +74,8 @@ fn work(options: Options, service: Provider) -> u8 {
 }
 
 fn main() -> u8 {
+  claim never uses network except [worker.run, messages.write_backlog]
+
   options = cli.read<Options>("gather") catch e { return cli.report(e) }
   service = provider.from_settings(options.timeout) catch e {
     return io.report(Exit.bad_setting.code, "gather: {e}")

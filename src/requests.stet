@@ -38,7 +38,7 @@ type Turns {
 pub type Requests {
   by_tile: Map<TileId, Request> = Map(),
   turns: Turns = Turns {},
-  calls_made: Int = 0,
+  pub readonly calls_made: Int = 0,
 }
   // No request goes on with nobody waiting.
   claim every _, request in @by_tile {
@@ -55,11 +55,13 @@ pub type Requests {
   }
 
   // A call that has ended or been canceled is never wanted again.
-  claim every pub method {
-    @calls_made >= old @calls_made and every call: CallId {
-      if @is_wanted(call) { (old self).is_wanted(call) or call.number > old @calls_made }
-    }
+  claim every pub method { @revives_no_call(old self) }
+
+pub spec fn Requests.revives_no_call(self, before: Requests) -> Bool {
+  @calls_made >= before.calls_made and every call: CallId {
+    if @is_wanted(call) { before.is_wanted(call) or call.number > before.calls_made }
   }
+}
 
 pub fn Requests.new() -> Requests {
   claim every tile: TileId, waiter: Waiter { not result.has_waiter(tile, waiter) }

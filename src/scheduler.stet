@@ -43,6 +43,8 @@ pub type Scheduler {
     every call: CallId { @keeps_call(old self, call) }
   }
 
+  claim every pub method { @requests.revives_no_call(old @requests) }
+
   // Only time and the end of a call affect a route that's open.
   claim every pub method except [advance, next_call, end_call] {
     every waiter: Waiter {
@@ -205,6 +207,7 @@ pub fn Scheduler.is_wanted(self, call: CallId) -> Bool {
 pub fn Scheduler.end_call(edit self, call: CallId, outcome: Outcome, now: MonotonicTime) {
   claim @quotas.ends == old @quotas.ends + [now]
   claim if outcome is :busy(_, pause) { @quotas.paused_until >= now + pause }
+  claim not @is_wanted(call)
   claim every other: CallId { other == call or @keeps_call(old self, other) }
 
   // It only affects the routes that were waiting on this call, and only if it won't be retried.
@@ -238,7 +241,16 @@ pub fn Scheduler.end_call(edit self, call: CallId, outcome: Outcome, now: Monoto
 
   match outcome {
     :failed(reason) | :busy(reason, _) => _ = @requests.retry(call, reason, now)
-    :answered(answer) => @deliver_all(@settle(call), answer)
+    :answered(answer) => {
+      waiters = @settle(call)
+
+      // These are the routes that get the answer. Any that were late have just expired.
+      prove every waiter in waiters {
+        waiter.deadline > now and (old @routes).needs(waiter, call.tile)
+      }
+
+      @deliver_all(waiters, answer)
+    }
     :refused(reason) => @fail_all(@settle(call), reason)
   }
 }
@@ -282,7 +294,9 @@ spec fn Scheduler.has_only_served(self, before: Scheduler, waiters: [Waiter]) ->
       @routes.needs(waiter, tile)
         == (@routes.open.has(waiter) and before.routes.needs(waiter, tile))
     }
-    and every call: CallId { @keeps_call(before, call) }
+    and every call: CallId {
+      @keeps_call(before, call) and if @is_wanted(call) { before.is_wanted(call) }
+    }
 }
 
 fn Scheduler.deliver_all(edit self, waiters: [Waiter], answer: Answer) {
