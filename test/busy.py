@@ -15,6 +15,7 @@ from fake_provider import Provider
 
 # How long a busy machine may take over something that's due at once.
 SLACK = 4
+GRACE = 2
 
 chance = random.Random(1)
 
@@ -61,4 +62,34 @@ def a_stop_reports_a_large_file_of_overlapping_routes():
         assert len(reports) == len(jobs), f"only {len(reports)} reports came"
 
 
+def deadlines_and_a_stop_are_kept_whatever_the_work(jobs):
+    for within in 1, 2, 3:
+        jobs.insert(chance.randrange(len(jobs)), (["far away"], within))
+
+    with running(jobs) as (gather, provider):
+        began = time.monotonic()
+        reports = []
+        for within in 1, 2, 3:
+            reports.append(gather.stdout.readline())
+            delay = time.monotonic() - began - within
+            assert delay < SLACK, f"a report came {delay:.0f} s late"
+
+        time.sleep(chance.random())
+        gather.send_signal(signal.SIGTERM)
+        stopped = time.monotonic()
+        reports.append(gather.stdout.readline())
+        assert time.monotonic() - stopped < GRACE + SLACK
+        reports += gather.stdout
+
+        expected = [(n + 1, "expired" if job[1] <= 3 else "stopped") for n, job in enumerate(jobs)]
+        assert sorted((r["line"], r["status"]) for r in map(json.loads, reports)) == expected
+        assert all(arrival < stopped + GRACE for arrival in provider.arrivals)
+
+
 a_stop_reports_a_large_file_of_overlapping_routes()
+
+for stops in 10, 25, 100:
+    for most_customers in 3 * stops, 1_000_000:
+        customers = chance.randint(most_customers // 2, most_customers)
+        jobs = day_of_routes(400_000 // stops, stops, customers)
+        deadlines_and_a_stop_are_kept_whatever_the_work(jobs)
