@@ -24,6 +24,8 @@
   for once, and appears twice in its table. The time from a stop to itself is asked for too.
 - Ids needn't be unique. Blank lines and a job's unknown fields are ignored. A job needs a stop.
 - The route with the earliest deadline is served first, even if it has no hope of finishing.
+- No call starts until all of the jobs that arrived together, such as a whole file, have been cut
+  into tiles. Their deadlines run meanwhile.
 - An answer that arrives at or after a route's deadline is too late for that route. Setting the
   clock doesn't move the deadline of a job that has been read.
 - Answers aren't cached. A route that arrives after a tile was answered asks for it again.

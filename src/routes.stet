@@ -6,8 +6,8 @@ import ./jobs { Complete, Job, Rejected, Report, Unfinished }
 import ./requests { Waiter }
 import ./tables { Answer, Seconds, Stop, Table }
 
-// `pending` has the tiles that it's still waiting for.
-pub data Route { id: Text, times: Table, blocks: List<BlockId>, pending: Set<TileId> }
+// `pending` has the tiles that it's still waiting for. Until it's cut, it has no blocks or tiles.
+pub data Route { id: Text, times: Table, blocks: List<BlockId> = [], pending: Set<TileId> = Set() }
 
 pub type Verdict = complete | expired(reason: Text?) | failed(reason: Text) | stopped(reason: Text?)
 
@@ -94,16 +94,33 @@ pub spec fn Routes.is_unchanged(self, before: Routes, waiter: Waiter) -> Bool {
   identical(@open.value_of(waiter), before.open.value_of(waiter))
 }
 
-pub fn Routes.add(edit self, job: Job, take cut: List<BlockId>, take pending: Set<TileId>) {
+pub fn Routes.add(edit self, job: Job) {
   claim @added == old @added + [job] and @lines == old @lines + [job.line]
   claim not (old @open).has(waiter_for(job)) and @open.has(waiter_for(job))
-  claim every tile: TileId { @needs(waiter_for(job), tile) == (old pending).has(tile) }
+  claim every tile: TileId { not @needs(waiter_for(job), tile) }
   claim every other: Waiter { other == waiter_for(job) or @is_unchanged(old self, other) }
 
-  route = Route { id: job.id, times: Table.new(job.stops), blocks: cut, pending }
+  route = Route { id: job.id, times: Table.new(job.stops) }
   if @open.put(waiter_for(job), route) is not none { panic("each job has a line of its own") }
   @added = proof_only(@added + [job])
   @lines = proof_only(@lines + [job.line])
+}
+
+pub fn Routes.set_tiles(
+  edit self,
+  waiter: Waiter,
+  take cut: List<BlockId>,
+  take pending: Set<TileId>,
+) {
+  claim every tile: TileId { not (old self).needs(waiter, tile) }
+  claim every tile: TileId { @needs(waiter, tile) == (old pending).has(tile) }
+  claim every other: Waiter { other == waiter or @is_unchanged(old self, other) }
+  claim (old @open).has(waiter) and @open.has(waiter)
+
+  edit route = @open.get(waiter) else panic("a waiter is an open route")
+  if not route.pending.is_empty() { panic("a route is cut only once") }
+  route.blocks = cut
+  route.pending = pending
 }
 
 pub fn waiter_for(job: Job) -> Waiter { Waiter { deadline: job.deadline, line: job.line } }

@@ -11,6 +11,7 @@ import ./tables { Answer, Tile }
 
 pub type Scheduler {
   routes: Routes = Routes.new(),
+  uncut: Deque<(Waiter, Partners)> = Deque(),
   blocks: Blocks,
   requests: Requests = Requests.new(),
   quotas: Quotas,
@@ -45,8 +46,8 @@ pub type Scheduler {
 
   claim every pub method { @requests.revives_no_call(old @requests) }
 
-  // Only time and the end of a call affect a route that's open.
-  claim every pub method except [advance, next_call, end_call] {
+  // Only its cut, time and the end of a call affect a route that's open.
+  claim every pub method except [cut_next, advance, next_call, end_call] {
     every waiter: Waiter {
       if (old @routes.open).has(waiter) { @routes.is_unchanged(old @routes, waiter) }
     }
@@ -76,7 +77,8 @@ pub fn Scheduler.new(tile_size: BlockSize, limits: [Quota]) -> Scheduler {
   Scheduler { blocks: Blocks.new(tile_size), quotas: Quotas.new(limits) }
 }
 
-// Jobs that are admitted together are cut with each other in mind, so they share more tiles.
+// Opens a route for each job, for `cut_next` to cut into tiles. Jobs that are admitted together are
+// cut with each other in mind, so they share more tiles.
 pub fn Scheduler.admit(edit self, batch: [Job]) {
   claim @routes.added == old @routes.added + batch
   claim @routes.lines == old @routes.lines + batch.map(job => job.line)
@@ -88,17 +90,36 @@ pub fn Scheduler.admit(edit self, batch: [Job]) {
   for at, job in batch { @open(job, partners[at]) }
 }
 
-fn Scheduler.open(edit self, job: Job, partners: Partners) {
+fn Scheduler.open(edit self, job: Job, take partners: Partners) {
   claim every call: CallId { @is_wanted(call) == (old self).is_wanted(call) }
   claim every waiter: Waiter {
     if (old @routes.open).has(waiter) { @routes.is_unchanged(old @routes, waiter) }
   }
 
-  waiter = routes.waiter_for(job)
-  cut = @blocks.cut(job.stops, partners)
-  pending = Set.of(blocks.tiles_of(cut))
-  @requests.join_all(pending, waiter)
-  @routes.add(job, cut, pending)
+  @routes.add(job)
+  @uncut.push_back((routes.waiter_for(job), partners))
+}
+
+// Cuts one route into tiles, or returns false if none is left. A whole batch can take many seconds,
+// so it's done a route at a time, with deadlines and a stop seen to in between.
+pub fn Scheduler.cut_next(edit self) -> Bool {
+  claim every call: CallId { @is_wanted(call) == (old self).is_wanted(call) }
+  claim every waiter: Waiter { @routes.open.has(waiter) == (old @routes.open).has(waiter) }
+
+  // A route that's waiting for a tile is left alone.
+  claim every waiter: Waiter, tile: TileId {
+    if (old @routes).needs(waiter, tile) { @routes.is_unchanged(old @routes, waiter) }
+  }
+
+  (waiter, partners) = @uncut.pop_front() else return false
+  if @routes.open.has(waiter) {
+    cut = @blocks.cut(@routes.get(waiter).times.stops, partners)
+    pending = Set.of(blocks.tiles_of(cut))
+    @requests.join_all(pending, waiter)
+    @routes.set_tiles(waiter, cut, pending)
+  }
+
+  true
 }
 
 pub fn Scheduler.reject(edit self, take rejected: Rejected) {
@@ -185,6 +206,9 @@ pub fn Scheduler.next_call(edit self, now: MonotonicTime) -> Turn {
   }
 
   if @grace_ends is not none { return :wait(forever) }
+
+  // A route that isn't cut yet may be the most urgent, or may be about to share a tile.
+  if not @uncut.is_empty() { return :wait(forever) }
 
   @advance(now)
   delay = @requests.delay(now)

@@ -11,6 +11,8 @@ type Ending = answer | gap | error | busy | refusal
 type Step =
   | job(Places, patience: Short)
   | batch(first: Places, second: Places, patience: Short)
+  | uncut_batch(first: Places, second: Places, patience: Short)
+  | cut
   | bad_line
   | start_calls
   | end_call(which: u8, Ending)
@@ -56,6 +58,7 @@ type Story {
   now: MonotonicTime,
   lines: Int = 0,
   open: Map<Int, OpenJob> = Map(),
+  uncut: List<Int> = [],
   bad_lines: Set<Int> = Set(),
   running: List<Running> = [],
   ends: List<MonotonicTime> = [],
@@ -65,8 +68,16 @@ type Story {
 
 fn Story.play(edit self, step: Step) {
   match step {
-    :job(places, patience) => @add_jobs([places], 5s * patience)
-    :batch(first, second, patience) => @add_jobs([first, second], 5s * patience)
+    :job(places, patience) => {
+      @add_jobs([places], 5s * patience)
+      @cut_all()
+    }
+    :batch(first, second, patience) => {
+      @add_jobs([first, second], 5s * patience)
+      @cut_all()
+    }
+    :uncut_batch(first, second, patience) => @add_jobs([first, second], 5s * patience)
+    :cut => @cut_next()
     :bad_line => {
       @lines += 1
       @bad_lines.add(@lines)
@@ -82,8 +93,8 @@ fn Story.play(edit self, step: Step) {
   @scheduler.advance(@now)
   while @scheduler.take_report() is some(report) { @check_report(report) }
   expect @bad_lines.is_empty()
-  expect @open.all((_, open) => {
-    open.job.deadline > @now and not open.is_doomed and not open.needs.is_empty()
+  expect @open.all((line, open) => {
+    open.job.deadline > @now and not open.is_doomed and open.needs.is_empty() == @uncut.has(line)
   })
 
   for edit running in @running {
@@ -101,10 +112,24 @@ fn Story.add_jobs(edit self, visits: [Places], patience: Duration) {
   }
 
   @scheduler.admit(batch)
-  for job in batch { @note_job(job) }
+  for job in batch {
+    @open[job.line] = OpenJob { job, needs: Set() }
+    @uncut.push(job.line)
+  }
 }
 
-fn Story.note_job(edit self, job: Job) {
+fn Story.cut_all(edit self) {
+  while not @uncut.is_empty() { @cut_next() }
+}
+
+fn Story.cut_next(edit self) {
+  expect @scheduler.cut_next() == not @uncut.is_empty()
+  if @uncut.is_empty() { return }
+  line = @uncut.remove(0)
+  if @open.has(line) { @note_cut(@open[line].job) }
+}
+
+fn Story.note_cut(edit self, job: Job) {
   needs = @scheduler.routes.get(Waiter { deadline: job.deadline, line: job.line }).pending
   for edit running in @running {
     if needs.has(running.call.id.tile) and not running.waiting.is_empty() {
@@ -116,7 +141,7 @@ fn Story.note_job(edit self, job: Job) {
 }
 
 fn Story.note_start(edit self, call: Call) {
-  expect @now >= @paused_until and @grace_ends is none
+  expect @now >= @paused_until and @grace_ends is none and @uncut.is_empty()
   for limit in limits {
     expect @running.size + @ends.count(end => @now - end < limit.period) < limit.calls
   }
@@ -164,6 +189,7 @@ fn Story.close(edit self, line: Int) -> OpenJob {
 
 // Answers every call until the last deadline has passed.
 fn Story.finish(edit self) {
+  @cut_all()
   for _ in 0..30 {
     @play(:start_calls)
     while not @running.is_empty() { @play(:end_call(0, :answer)) }
@@ -204,6 +230,7 @@ test "an answer that comes at the deadline is too late" {
   now = Clock.monotonic()
   var scheduler = Scheduler.new(2, limits)
   scheduler.admit([Job { line: 1, id: "late", stops: ["a", "b"], deadline: now + 1s }])
+  expect scheduler.cut_next()
   :call(call) = scheduler.next_call(now) else panic("there's a tile to ask for")
   scheduler.end_call(call.id, outcome_for(call.tile, :answer), now + 1s)
   expect scheduler.take_report()

@@ -11,6 +11,7 @@ import ./scheduler { Call, Scheduler }
 
 shared port Work = Scheduler {
   admit,
+  cut_next,
   reject,
   end_input,
   stop,
@@ -67,7 +68,7 @@ fn take_jobs(grace: Duration) -> Text? {
 
   Work.admit(batch)
   Work.end_input()
-  changed.wake_all()
+  cut_routes()
 
   _ = tasks.sleep(forever)
   Work.stop(Clock.monotonic() + grace)
@@ -95,9 +96,20 @@ fn read_jobs(edit batch: List<Job>) {
     if not is_file and not input.buffered().has('\n') {
       Work.admit(batch)
       batch.clear()
-      changed.wake_all()
+      cut_routes()
     }
   }
+}
+
+// Cuts the routes that were just admitted, while the other tasks go on. After a stop there's no
+// need to.
+fn cut_routes() {
+  changed.wake_all()
+  while tasks.yield_now() and Work.cut_next() {}
+
+  // Calls start only between batches, so they need a turn before the next one is read.
+  changed.wake_all()
+  _ = tasks.sleep(0s)
 }
 
 fn gather(service: Provider, callers: Int) -> Summary {

@@ -27,18 +27,19 @@ def day_of_routes(routes, stops, customers):
 
 
 @contextlib.contextmanager
-def running(jobs):
-    """Starts the program on a file of these jobs, with a provider that hangs up on every call."""
+def running(jobs, is_piped=False):
+    """Starts the program on these jobs, with a provider that hangs up on every call."""
     with open("jobs", "w") as file:
         for stops, within in jobs:
             print(json.dumps({"id": "route", "stops": stops, "within": within}), file=file)
 
     with Provider(0, lambda call: False) as provider, open("jobs") as file:
         threading.Thread(target=provider.serve_forever, daemon=True).start()
+        cat = subprocess.Popen(["cat", "jobs"], stdout=subprocess.PIPE) if is_piped else None
         gather = subprocess.Popen(
             [os.environ["PROGRAM"], "--quota", "10/1s"],
             env={**os.environ, "PROVIDER_URL": f"http://127.0.0.1:{provider.server_port}"},
-            stdin=file,
+            stdin=cat.stdout if cat else file,
             stdout=subprocess.PIPE,
             stderr=subprocess.DEVNULL,
         )
@@ -48,8 +49,9 @@ def running(jobs):
             yield gather, provider
         finally:
             watchdog.cancel()
-            gather.kill()
-            gather.wait()
+            for process in filter(None, [gather, cat]):
+                process.kill()
+                process.wait()
             provider.shutdown()
 
 
@@ -86,7 +88,17 @@ def deadlines_and_a_stop_are_kept_whatever_the_work(jobs):
         assert all(arrival < stopped + GRACE for arrival in provider.arrivals)
 
 
+def calls_go_on_while_jobs_pour_in():
+    jobs = day_of_routes(routes=60_000, stops=20, customers=40)
+    with running(jobs, is_piped=True) as (_, provider):
+        give_up = time.monotonic() + 1 + SLACK
+        while len(provider.arrivals) <= 10:  # The quota has room for more after a second.
+            assert time.monotonic() < give_up, f"only {len(provider.arrivals)} calls came"
+            time.sleep(0.05)
+
+
 a_stop_reports_a_large_file_of_overlapping_routes()
+calls_go_on_while_jobs_pour_in()
 
 for stops in 10, 25, 100:
     for most_customers in 3 * stops, 1_000_000:
