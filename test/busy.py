@@ -55,6 +55,13 @@ def running(jobs, is_piped=False):
             provider.shutdown()
 
 
+def wait_for_calls(provider, calls, seconds):
+    give_up = time.monotonic() + seconds
+    while len(provider.arrivals) < calls:
+        assert time.monotonic() < give_up, f"only {len(provider.arrivals)} calls came"
+        time.sleep(0.05)
+
+
 def a_stop_reports_a_large_file_of_overlapping_routes():
     jobs = day_of_routes(routes=100_000, stops=10, customers=30)
     with running(jobs) as (gather, _):
@@ -91,14 +98,17 @@ def deadlines_and_a_stop_are_kept_whatever_the_work(jobs):
 def calls_go_on_while_jobs_pour_in():
     jobs = day_of_routes(routes=60_000, stops=20, customers=40)
     with running(jobs, is_piped=True) as (_, provider):
-        give_up = time.monotonic() + 1 + SLACK
-        while len(provider.arrivals) <= 10:  # The quota has room for more after a second.
-            assert time.monotonic() < give_up, f"only {len(provider.arrivals)} calls came"
-            time.sleep(0.05)
+        wait_for_calls(provider, 11, seconds=1 + SLACK)  # The quota allows ten at first.
+
+
+def a_large_file_of_overlapping_routes_is_soon_under_way():
+    with running(day_of_routes(routes=100_000, stops=10, customers=100)) as (_, provider):
+        wait_for_calls(provider, 1, seconds=30)
 
 
 a_stop_reports_a_large_file_of_overlapping_routes()
 calls_go_on_while_jobs_pour_in()
+a_large_file_of_overlapping_routes_is_soon_under_way()
 
 for stops in 10, 25, 100:
     for most_customers in 3 * stops, 1_000_000:
