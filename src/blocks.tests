@@ -1,3 +1,5 @@
+import random
+
 // Each letter is a stop.
 fn stops(letters: Str) -> List<Stop> { letters.char_list().map(letter => "{letter}") }
 
@@ -35,6 +37,30 @@ test "a route doesn't look at every block that has its depot" {
   var blocks = Blocks.new(2)
   for n in 0..100 { _ = blocks.cut(["depot", "street {n}"]) }
   expect blocks.keyed_in(Set.of(stops("xyz") + ["depot"])).size == 1
+}
+
+// Cuts this many routes, and returns how many blocks another hundred like them would look at.
+fn blocks_looked_at(routes: Int, depots: Int, visits: Int, customers: Int) -> Int {
+  var rng = random.new(1), blocks = Blocks.new(10), looked_at = 0
+  for n in 0..routes + 100 {
+    var route: List<Stop> = List.filled_by(depots, depot => "depot {depot}")
+    for _ in 0..visits { route.push("street {rng.below(customers)}") }
+    if n < routes {
+      _ = blocks.cut(route)
+    } else {
+      looked_at += blocks.keyed_in(Set.of(route)).size
+    }
+  }
+
+  looked_at
+}
+
+test "the search for blocks grows far more slowly than the open routes" {
+  depots = each(0, 1, 3)
+  (visits, customers) = each((5, 50), (10, 100), (20, 500), (30, 300))
+  few = blocks_looked_at(500, depots, visits, customers)
+  many = blocks_looked_at(16 * 500, depots, visits, customers)
+  expect many <= 8 * few
 }
 
 type Place = a | b | c | d | e | f | g
