@@ -9,14 +9,13 @@ pub type BlockId = Int
 // The blocks that are a tile's origins and its destinations.
 pub type TileId = (BlockId, BlockId)
 
-// A block is looked up by just one of its stops, its `key`.
-type Block { stops: List<Stop>, key: Stop, users: Int = 1 }
+type Block { stops: List<Stop>, users: Int = 1 }
 
 // The blocks that open routes are using.
 pub type Blocks {
   max_size: BlockSize,
   by_id: Map<BlockId, Block> = Map(),
-  by_key: Map<Stop, Set<BlockId>> = Map(),
+  index: Index = Index {},
   next_id: BlockId = 0,
 }
 
@@ -47,7 +46,7 @@ pub fn Blocks.cut(edit self, stops: [Stop], partners: Partners = Map()) -> List<
   // The oldest come first, so that a route with the same stops as an open one makes the same
   // choices. A small block is passed over if it would cost the route more requests than it would
   // need on its own.
-  for id in @keyed_in(left).sorted() {
+  for id in @index.candidates(left).sorted() {
     edit block = @by_id[id]
     if not block.stops.all(stop => left.has(stop)) { continue }
     if chosen.size + 1 + (left.size - block.stops.size).ceil_div(@max_size) > fewest { continue }
@@ -80,23 +79,11 @@ fn arrange(stops: [Stop], partners: Partners, block_size: BlockSize) -> List<Sto
   whole_blocks + rest.sorted()
 }
 
-fn Blocks.keyed_in(self, stops: Set<Stop>) -> List<BlockId> {
-  var ids = List<BlockId>()
-  for stop in stops {
-    if @by_key.get(stop) is some(found) { ids.extend(found.keys()) }
-  }
-
-  ids
-}
-
 fn Blocks.add(edit self, stops: [Stop]) -> BlockId {
   id = @next_id
   @next_id += 1
-
-  // If a depot were the key of every route's block, each new route would have to look at them all.
-  key = stops.min_by(stop => @by_key.get(stop)?.size else 0) else panic("a block has a stop")
-  @by_id[id] = Block { stops, key }
-  @by_key.get_or_insert(key, Set()).add(id)
+  @by_id[id] = Block { stops }
+  @index.add(id, stops)
   id
 }
 
@@ -109,11 +96,10 @@ pub fn Blocks.release(edit self, ids: [BlockId]) {
 
 fn Blocks.forget(edit self, id: BlockId) {
   block = @by_id.swap_remove(id) else panic("a block is kept while it has users")
-  @by_key[block.key].swap_remove(id)
-  if @by_key[block.key].is_empty() { @by_key.swap_remove(block.key) }
+  @index.remove(id, block.stops)
 }
 
-pub fn Blocks.is_empty(self) -> Bool { @by_id.is_empty() and @by_key.is_empty() }
+pub fn Blocks.is_empty(self) -> Bool { @by_id.is_empty() and @index.is_empty() }
 
 pub fn Blocks.tile(self, id: TileId) -> Tile {
   Tile { origins: @by_id[id.0].stops, destinations: @by_id[id.1].stops }
@@ -122,4 +108,46 @@ pub fn Blocks.tile(self, id: TileId) -> Tile {
 // Both (a, b) and (b, a) are tiles, since a return trip may take longer.
 pub fn tiles_of(blocks: [BlockId]) -> List<TileId> {
   blocks.flat_map(origins => blocks.map(destinations => (origins, destinations)))
+}
+
+// A tree that finds the blocks that a route might reuse. A block's stops spell out a path, and it's
+// filed at the first free node along it. A search only follows the route's own stops, so it meets
+// few other blocks, even if each of those stops is in thousands.
+type Index { ids: List<BlockId> = [], branches: Map<Stop, Index> = Map() }
+
+fn Index.is_empty(self) -> Bool { @ids.is_empty() and @branches.is_empty() }
+
+fn Index.add(edit self, id: BlockId, path: [Stop]) {
+  if @ids.is_empty() or path.is_empty() {
+    @ids.push(id)
+  } else {
+    @branches.get_or_insert(path[0], Index {}).add(id, path[1..])
+  }
+}
+
+fn Index.remove(edit self, id: BlockId, path: [Stop]) {
+  if @ids.find(id) is some(at) {
+    @ids.swap_remove(at)
+  } else {
+    @branches[path[0]].remove(id, path[1..])
+    if @branches[path[0]].is_empty() { @branches.swap_remove(path[0]) }
+  }
+}
+
+// Returns every block that has only these stops, and some that have others too.
+fn Index.candidates(self, stops: Set<Stop>) -> List<BlockId> {
+  var found = copy @ids
+
+  // Either loop finds the same branches, so this takes the shorter.
+  if @branches.size < stops.size {
+    for stop, branch in @branches {
+      if stops.has(stop) { found.append(branch.candidates(stops)) }
+    }
+  } else {
+    for stop in stops {
+      if @branches.get(stop) is some(branch) { found.append(branch.candidates(stops)) }
+    }
+  }
+
+  found
 }

@@ -36,7 +36,9 @@ test "a route is cut so that a later one can reuse its blocks" {
 test "a route doesn't look at every block that has its depot" {
   var blocks = Blocks.new(2)
   for n in 0..100 { _ = blocks.cut(["depot", "street {n}"]) }
-  expect blocks.keyed_in(Set.of(stops("xyz") + ["depot"])).size == 1
+
+  // Those are the blocks at the root of the index, and under the depot.
+  expect blocks.index.candidates(Set.of(stops("xyz") + ["depot"])).size == 2
 }
 
 // Cuts this many routes, and returns how many blocks another hundred like them would look at.
@@ -48,7 +50,7 @@ fn blocks_looked_at(routes: Int, depots: Int, visits: Int, customers: Int) -> In
     if n < routes {
       _ = blocks.cut(route)
     } else {
-      looked_at += blocks.keyed_in(Set.of(route)).size
+      looked_at += blocks.index.candidates(Set.of(route)).size
     }
   }
 
@@ -91,5 +93,24 @@ test "the fewest tiles cover each pair once, and the same stops get the same til
   }
 
   blocks.release(held)
+  expect blocks.is_empty()
+}
+
+test "as routes come and go, the index finds each block that a route could reuse" (
+  steps: List<(List<Place>, u8?)>,
+  size: SmallSize,
+) {
+  var blocks = Blocks.new(size), open = List<List<BlockId>>()
+  for (places, leaver) in steps {
+    route = Set.of(stops(places.map(place => place.name).join("")))
+    reusable = blocks.by_id.keys().filter(id => route.has_all(Set.of(blocks.by_id[id].stops)))
+    found = blocks.index.candidates(route)
+    expect reusable.all(id => found.has(id)) and found.all(id => blocks.by_id.has(id))
+
+    open.push(blocks.cut(route.keys()))
+    if leaver is some(which) { blocks.release(open.remove(Int(which) % open.size)) }
+  }
+
+  for cut in open { blocks.release(cut) }
   expect blocks.is_empty()
 }
