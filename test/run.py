@@ -63,6 +63,15 @@ def quota_holds_when_reused_connections_drop():
         assert all(later - earlier >= 0.4 for earlier, later in zip(times, times[2:])), times
 
 
+def retry_after_holds_when_the_reply_breaks_off(status, body):
+    def say_busy(call):
+        call.wfile.write(b"HTTP/1.1 %d Busy\r\nretry-after: 60\r\n%s" % (status, body))
+
+    with running("--quota 100/1s", [("ab", 2)], say_busy) as (gather, provider):
+        assert statuses(gather) == ["expired"]
+        assert len(provider.arrivals) == 1, f"{len(provider.arrivals)} calls came"
+
+
 def provider_sees_a_cancel_only_after_the_last_deadline():
     hung_up = threading.Event()
 
@@ -139,6 +148,8 @@ def a_large_day():
 
 
 quota_holds_when_reused_connections_drop()
+retry_after_holds_when_the_reply_breaks_off(429, b"content-length: 100\r\n\r\nslow d")
+retry_after_holds_when_the_reply_breaks_off(503, b"transfer-encoding: chunked\r\n\r\n9\r\nslow d")
 provider_sees_a_cancel_only_after_the_last_deadline()
 a_full_output_pipe_holds_up_no_calls()
 unreadable_input_is_not_taken_for_no_jobs()
