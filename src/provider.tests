@@ -38,3 +38,21 @@ test "a request that the provider refuses isn't" {
 test "a busy provider gets a pause" {
   expect ask_with(web.reply(429)) is :busy(_, pause) and pause == 1s
 }
+
+const too_long = (16 << 20) + 1
+
+test "an error's status and headers decide what happens, whatever its body" {
+  status = each(u16(400), 408, 429, 500, 503)
+  wait = each(1, 60, 3600)
+  body = each("", "<html>", `{"seconds":[[5,6]]}`, " ".repeat(too_long))
+  outcome = ask_with(web.reply(status, body, [("retry-after", "{wait}")]))
+  match status {
+    400 => expect outcome is :refused(_)
+    429 | 503 => expect outcome is :busy(_, pause) and pause == 1s * wait
+    else => expect outcome is :failed(_)
+  }
+}
+
+test "an answer that's too long is a refusal, even if its start would do" {
+  expect ask_with(web.reply(200, `{"seconds":[[5,6]]}` + " ".repeat(too_long))) is :refused(_)
+}
