@@ -35,7 +35,7 @@
   calls are only counted. When the work is done, the command waits 5 s for it and then exits. If
   standard error can't be opened for writing without blocking, the messages come after the last
   report, and the command waits until they're read.
-- A 429 with no Retry-After holds calls back for 1 s. A reply of over 16 MiB counts as a refusal.
+- A 429 with no Retry-After holds calls back for 1 s. An answer of over 16 MiB counts as a refusal.
 - Failed and canceled calls count against the quotas, even if they never reached the provider.
 - A slow reader of the reports delays only their printing. But after a stop, reports that haven't
   been read 30 s after the grace period are lost, and a second Ctrl-C ends the command at once.

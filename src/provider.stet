@@ -44,9 +44,10 @@ pub fn Provider.ask(self, tile: Tile) -> Outcome {
   }
 
   // The call only reads. But if it said so, the client would send it again whenever a pooled
-  // connection broke, and no quota would count that.
+  // connection broke, and no quota would count that. Without `truncate_body`, it would drop the
+  // Retry-After of a reply whose body broke off.
   question = json.encode(Question { origins: tile.origins, destinations: tile.destinations })
-  call = web.Request { method: "POST", body: :json(question), effect: :once }
+  call = web.Request { method: "POST", body: :json(question), effect: :once, truncate_body: true }
   sent = @api.send("/matrix", call)
 
   match web.verdict(web.Request { ..call, effect: :reads }, sent) {
@@ -58,6 +59,7 @@ pub fn Provider.ask(self, tile: Tile) -> Outcome {
 }
 
 fn read_reply(tile: Tile, response: web.Response) -> Outcome {
+  if response.truncated { return :refused("the reply is too long") }
   reply = response.parse_json<Reply>() catch e { return :failed(e.operator_message()) }
   answer = Answer.of(tile, reply.seconds)
     else return :failed("the reply's rows and columns don't match the request")
