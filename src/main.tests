@@ -281,6 +281,17 @@ test "if nobody reads the reports, it says so and makes no more calls" {
   })
 }
 
+test "a call that's dropped because the reports are lost isn't blamed on the provider" {
+  with_provider(() => {
+    set_peer("provider", :stall)
+    gather = start_command(usual)
+    gather.close_output()
+    gather.type_text(job("ab", within: 1) + job("cd"))
+    expect gather.wait_for_exit(2s) == 3
+    expect gather.stderr().lines() is [message] and message.starts_with("gather: reports were lost")
+  })
+}
+
 // ## Stopping
 
 test "a stop lets running calls finish, starts no more, and names the unfinished routes" {
