@@ -194,7 +194,8 @@ fn make_call(service: Provider, call: Call) {
     () => { _ = changed.wait_until(() => not Work.is_wanted(call.id)) },
   )
 
-  if outcome is :failed(reason) | :busy(reason, _) and Work.is_wanted(call.id) {
+  is_canceled = tasks.is_canceled() or not Work.is_wanted(call.id)
+  if outcome is :failed(reason) | :busy(reason, _) and not is_canceled {
     messages.note("gather: a call failed: {system.unquoted_line(reason)}")
   }
 
