@@ -118,6 +118,8 @@ type Index { ids: List<BlockId> = [], branches: Map<Stop, Index> = Map() }
 fn Index.is_empty(self) -> Bool { @ids.is_empty() and @branches.is_empty() }
 
 fn Index.add(edit self, id: BlockId, path: [Stop]) {
+  // allow(deep-input): each level takes another open route with a longer block, so their tables
+  // would fill the memory long before this filled the stack.
   if @ids.is_empty() or path.is_empty() {
     @ids.push(id)
   } else {
