@@ -36,6 +36,11 @@ pub fn Provider.ask(self, tile: Tile) -> Outcome {
     any web.Response.parse_json<Reply>(_) returned reply { answer.seconds == reply.seconds }
   }
 
+  // If the provider is busy, the pause is at least as long as it asked for.
+  claim every web.verdict(_, _) returned verdict {
+    if verdict is :busy(e) { result is :busy(_, pause) and pause >= e.wait() }
+  }
+
   // It asks in the tile's direction, and the client never repeats the call by itself.
   claim before web.Client.send(_, _, request) {
     request.body is :json(text)

@@ -7,7 +7,7 @@ import tasks
 import ./jobs { Job }
 import ./messages
 import ./provider { Provider }
-import ./scheduler { Call, Scheduler }
+import ./scheduler { Call, Scheduler, Turn }
 
 shared port Work = Scheduler {
   admit,
@@ -42,7 +42,8 @@ pub fn run(take schedule: Scheduler, service: Provider, callers: Int, grace: Dur
   claim never uses network except [Provider.ask]
   claim never uses Provider.ask except [make_call]
   claim never uses make_call except [make_calls]
-  claim never uses Work.next_call except [make_calls]
+  claim never uses next_turn except [make_calls]
+  claim never uses Work.next_call except [next_turn]
   claim never uses Work.end_call except [make_call]
   claim never uses Work.take_report except [print_reports]
 
@@ -151,6 +152,9 @@ fn print_reports() -> Summary {
 }
 
 fn keep_deadlines() {
+  // No route expires early, since the scheduler is told the real time.
+  claim before Work.advance(now) { last Clock.monotonic() returned time and time == now }
+
   while not tasks.is_canceled() {
     now = Clock.monotonic()
     Work.advance(now)
@@ -165,11 +169,18 @@ fn make_calls(service: Provider) {
   claim make_call.calls.size == Work.next_call.calls.count(turn => turn.result is some(:call(_)))
 
   while not tasks.is_canceled() {
-    match Work.next_call(Clock.monotonic()) {
+    match next_turn() {
       :call(call) => make_call(service, call)
       :wait(delay) => _ = changed.wait(delay)
     }
   }
+}
+
+fn next_turn() -> Turn {
+  // The quotas are checked against the real time.
+  claim before Work.next_call(now) { last Clock.monotonic() returned time and time == now }
+
+  Work.next_call(Clock.monotonic())
 }
 
 // The call belongs to no route, so no one route's deadline can cancel it.
