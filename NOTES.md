@@ -8,6 +8,12 @@
   slow provider, that leaves some of the quota unused.
 - **Should quotas outlast the process?** We say no. Each run counts only its own calls, so a restart
   or a second copy starts with a full allowance.
+- **Should a route's size be limited?** We set no limit, since the spec has none. But 20,000 stops
+  take 3 GB, and one route that doesn't fit in memory ends the command and breaks rule 6 for every
+  open route. With a limit, that job alone would be rejected.
+- **Should a new route cut short a shared request's wait to retry?** We say no, to spare a failing
+  provider. So after an outage, a route with under 30 s to go can expire with no call made for it,
+  though the provider is back.
 
 ## Rules that must always hold
 1. My table is called complete only when every pair has a time.
